@@ -1,0 +1,44 @@
+import grade/cdl { gray, neutral, no_change }
+
+fn three_shots() -> Show {
+  var show = Show.new(bounds.usual)
+  for name in ["a", "b", "c"] { show.apply(:add(name)) }
+  show
+}
+
+// Returns the saturation of each version of each shot.
+fn saturations(show: Show) -> List<List<F64>> {
+  show.shots.map(shot => shot.versions.map(version => version.grade.saturation))
+}
+
+fn saturate(amount: F64) -> Cdl { Cdl { ..no_change, saturation: amount } }
+
+test "a shot starts neutral, and its name is its own" {
+  var show = three_shots()
+  expect show.find("b") == 1 and show.find("d") is none
+  expect show.shots[1].grade().bits() == neutral.bits()
+  expect show.apply(:add("b")) fails :name_taken("b")
+}
+
+test "each change to a shot adds a version" {
+  var show = three_shots()
+  show.apply(:adjust(1, saturate(0.5)))
+  show.apply(:set(1, Cdl { ..neutral, saturation: 3 }))
+  show.apply(:adjust(1, saturate(1)))
+  expect saturations(show) == [[1.0], [1.0, 1.5, 3.0, 4.0], [1.0]]
+}
+
+test "a change that leaves the bounds is refused" {
+  var show = three_shots()
+  expect show.apply(:adjust(2, saturate(-1.5))) fails :out_of_bounds(2, :saturation)
+  expect show.apply(:set(0, Cdl { ..neutral, power: gray(0) })) fails :out_of_bounds(0, :power)
+  expect show.apply(:adjust(3, no_change)) fails :no_such_position
+  expect saturations(show) == [[1.0], [1.0], [1.0]]
+}
+
+test "a slope can't overflow" {
+  var show = three_shots()
+  huge = Cdl { ..no_change, slope: gray(F64.max_value()) }
+  show.apply(:adjust(0, huge))
+  expect show.apply(:adjust(0, huge)) fails :out_of_bounds(0, :not_finite)
+}
