@@ -6,15 +6,20 @@ import grade/bounds { Bounds, Breach, is_within }
 import grade/cdl { Cdl }
 
 // A change names a shot by its position in the show.
-pub type Change = add(name: Text) | set(shot: Size, grade: Cdl) | adjust(shot: Size, delta: Cdl)
+pub type Change =
+  | add(name: Text)
+  | set(shot: Size, grade: Cdl)
+  | adjust(shot: Size, delta: Cdl)
+  | revert(shot: Size, version: Int)
 
 pub type Refusal =
   | name_taken(name: Text)
   | no_such_position
+  | no_such_version(shot: Size, version: Int)
   | out_of_bounds(shot: Size, breach: Breach)
 
 // The kind of change that made a version.
-pub type Origin = added | set | adjusted
+pub type Origin = added | set | adjusted | reverted(to: Int)
 
 pub data Version { grade: Cdl, origin: Origin }
 
@@ -22,6 +27,13 @@ pub data Version { grade: Cdl, origin: Origin }
 pub data Shot { name: Text, versions: List<Version> } where versions.size > 0
 
 pub fn Shot.grade(self) -> Cdl { @versions[@versions.size - 1].grade }
+
+pub fn Shot.grade_at(self, version: Int) -> Cdl? {
+  claim (result is not none) == (1 <= version <= @versions.size)
+  claim if result is some(grade) { identical(grade, @versions[version - 1].grade) }
+
+  if 1 <= version <= @versions.size { @versions[version - 1].grade } else { none }
+}
 
 pub type Show {
   pub readonly bounds: Bounds,
@@ -63,6 +75,10 @@ pub fn Show.refusal(self, change: Change) -> Refusal? {
       shot = @shots.get(at) else return :no_such_position
       @grade_refusal(at, shot.grade().moved(delta))
     }
+    :revert(at, version) => {
+      shot = @shots.get(at) else return :no_such_position
+      if shot.grade_at(version) is none { :no_such_version(at, version) } else { none }
+    }
   }
 }
 
@@ -89,6 +105,10 @@ pub fn Show.apply(edit self, change: Change) {
       grade = @shots[at].grade().moved(delta)
       @shots[at].versions.push(Version { grade, origin: :adjusted })
     }
+    :revert(at, version) => {
+      grade = @shots[at].versions[version - 1].grade
+      @shots[at].versions.push(Version { grade, origin: :reverted(version) })
+    }
   }
 }
 
@@ -99,6 +119,7 @@ pub spec fn is_allowed(show: Show, change: Change) -> Bool {
     :add(name) => every shot in show.shots { shot.name != name }
     :set(at, grade) => at < show.shots.size and is_within(grade, show.bounds)
     :adjust(at, delta) => at < show.shots.size and can_move(show.shots[at], delta, show.bounds)
+    :revert(at, version) => at < show.shots.size and 1 <= version <= show.shots[at].versions.size
   }
 }
 
@@ -118,6 +139,13 @@ spec fn has_effect(was: Show, change: Change, now: Show) -> Bool {
       changes_only(was, now, at, at) and gains(was.shots[at], now.shots[at], grade, :set)
     :adjust(at, delta) => changes_only(was, now, at, at)
       and gains(was.shots[at], now.shots[at], latest(was.shots[at]).moved(delta), :adjusted)
+    :revert(at, version) => changes_only(was, now, at, at)
+      and gains(
+        was.shots[at],
+        now.shots[at],
+        was.shots[at].versions[version - 1].grade,
+        :reverted(version),
+      )
   }
 }
 

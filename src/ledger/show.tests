@@ -42,3 +42,19 @@ test "a slope can't overflow" {
   show.apply(:adjust(0, huge))
   expect show.apply(:adjust(0, huge)) fails :out_of_bounds(0, :not_finite)
 }
+
+test "a revert adds the old grade as a new version, and can itself be reverted" {
+  var show = three_shots()
+  show.apply(:adjust(0, saturate(0.1)))
+  show.apply(:adjust(0, saturate(0.1)))
+  show.apply(:revert(0, 2))
+  show.apply(:revert(0, 3))
+  expect saturations(show)[0] == [1.0, 1.1, 1.2000000000000002, 1.1, 1.2000000000000002]
+  expect show.shots[0].versions[3].origin == :reverted(2)
+}
+
+test "a revert needs a version that exists" {
+  var show = three_shots()
+  version = each(Int.min_value(), -1, 0, 2)
+  expect show.apply(:revert(0, version)) fails :no_such_version(0, _)
+}
