@@ -1,6 +1,7 @@
 // A show's shots and all of their versions, in memory. `Show.apply` is the only way to change one,
 // both for a new change and for one that's replayed from the log.
 pub module
+must not panic
 
 import grade/bounds { Bounds, Breach, is_within }
 import grade/cdl { Cdl }
@@ -11,15 +12,20 @@ pub type Change =
   | set(shot: Size, grade: Cdl)
   | adjust(shot: Size, delta: Cdl)
   | revert(shot: Size, version: Int)
+  | ripple(Ripple)
+
+// One relative change for the shots from `first` to `last`, both included.
+pub data Ripple { first: Size, last: Size, delta: Cdl }
 
 pub type Refusal =
   | name_taken(name: Text)
   | no_such_position
+  | backward_range(first: Size, last: Size)
   | no_such_version(shot: Size, version: Int)
   | out_of_bounds(shot: Size, breach: Breach)
 
 // The kind of change that made a version.
-pub type Origin = added | set | adjusted | reverted(to: Int)
+pub type Origin = added | set | adjusted | reverted(to: Int) | rippled(number: Int)
 
 pub data Version { grade: Cdl, origin: Origin }
 
@@ -38,6 +44,7 @@ pub fn Shot.grade_at(self, version: Int) -> Cdl? {
 pub type Show {
   pub readonly bounds: Bounds,
   pub readonly shots: List<Shot> = [],
+  pub readonly ripples: List<Ripple> = [],  // They're numbered from 1, like versions.
   positions: Map<Text, Size> = Map(),
 }
   // No version of any shot is outside the show's bounds.
@@ -49,6 +56,20 @@ pub type Show {
   claim every name, at in @positions { at < @shots.size and @shots[at].name == name }
   claim every at, shot in @shots { @positions.get(shot.name) == at }
 
+  // The shots whose history has a ripple are exactly those in its range.
+  claim every ripple in @ripples { ripple.first <= ripple.last < @shots.size }
+  claim every index, ripple in @ripples {
+    every at in ripple.first..ripple.last + 1 { was_rippled(@shots[at], index + 1) }
+  }
+  claim every at, shot in @shots {
+    every version in shot.versions {
+      if version.origin is :rippled(number) {
+        1 <= number <= @ripples.size
+          and @ripples[number - 1].first <= at <= @ripples[number - 1].last
+      }
+    }
+  }
+
 pub fn Show.new(bounds: Bounds) -> Show { Show { bounds } }
 
 // Returns the position of the shot with this name.
@@ -59,6 +80,33 @@ pub fn Show.find(self, name: Str) -> Size? {
   }
 
   @positions.get(name)
+}
+
+// A shot that a ripple touched, and the version that it gave that shot.
+pub data Touch { shot: Size, version: Int }
+
+// Returns the shots that a ripple touched, in order, or none if no ripple has this number.
+pub fn Show.touched_by(self, number: Int) -> List<Touch>? {
+  claim (result is not none) == (1 <= number <= @ripples.size)
+  claim if result is some(touches) {
+    touches.size == @ripples[number - 1].last - @ripples[number - 1].first + 1
+      and every i, touch in touches {
+        touch.shot == @ripples[number - 1].first + i
+          and 1 <= touch.version <= @shots[touch.shot].versions.size
+          and @shots[touch.shot].versions[touch.version - 1].origin == :rippled(number)
+      }
+  }
+
+  if not (1 <= number <= @ripples.size) { return none }
+  ripple = @ripples[number - 1]
+  var touches = List<Touch>()
+  for at in ripple.first..ripple.last + 1 {
+    index = @shots[at].versions.find_where(version => version.origin == :rippled(number))
+      else panic("a ripple left no version in a shot of its range")
+    touches.push(Touch { shot: at, version: index + 1 })
+  }
+
+  touches
 }
 
 // Returns the reason that `apply` would refuse this change, if there is one.
@@ -79,7 +127,20 @@ pub fn Show.refusal(self, change: Change) -> Refusal? {
       shot = @shots.get(at) else return :no_such_position
       if shot.grade_at(version) is none { :no_such_version(at, version) } else { none }
     }
+    :ripple(ripple) => @ripple_refusal(ripple)
   }
+}
+
+fn Show.ripple_refusal(self, ripple: Ripple) -> Refusal? {
+  Ripple { first, last, delta } = ripple
+  if max(first, last) >= @shots.size { return :no_such_position }
+  if first > last { return :backward_range(first, last) }
+
+  for at in first..last + 1 {
+    if @grade_refusal(at, @shots[at].grade().moved(delta)) is some(reason) { return reason }
+  }
+
+  none
 }
 
 fn Show.grade_refusal(self, at: Size, grade: Cdl) -> Refusal? {
@@ -92,6 +153,12 @@ pub fn Show.apply(edit self, change: Change) {
   claim if fails { identical(self, old self) }
   claim if succeeds { has_effect(old self, change, self) }
   claim keeps_history(old self, self)
+
+  // The list of ripples has each one that was made, and nothing else.
+  claim identical(
+    @ripples,
+    if succeeds and change is :ripple(ripple) { old @ripples + [ripple] } else { old @ripples },
+  )
 
   if @refusal(change) is some(reason) { fail reason }
 
@@ -109,6 +176,13 @@ pub fn Show.apply(edit self, change: Change) {
       grade = @shots[at].versions[version - 1].grade
       @shots[at].versions.push(Version { grade, origin: :reverted(version) })
     }
+    :ripple(ripple) => {
+      @ripples.push(ripple)
+      for at in ripple.first..ripple.last + 1 {
+        grade = @shots[at].grade().moved(ripple.delta)
+        @shots[at].versions.push(Version { grade, origin: :rippled(@ripples.size) })
+      }
+    }
   }
 }
 
@@ -120,10 +194,16 @@ pub spec fn is_allowed(show: Show, change: Change) -> Bool {
     :set(at, grade) => at < show.shots.size and is_within(grade, show.bounds)
     :adjust(at, delta) => at < show.shots.size and can_move(show.shots[at], delta, show.bounds)
     :revert(at, version) => at < show.shots.size and 1 <= version <= show.shots[at].versions.size
+    :ripple(Ripple { first, last, delta }) => first <= last < show.shots.size
+      and every at in first..last + 1 { can_move(show.shots[at], delta, show.bounds) }
   }
 }
 
 spec fn latest(shot: Shot) -> Cdl { shot.versions[shot.versions.size - 1].grade }
+
+spec fn was_rippled(shot: Shot, number: Int) -> Bool {
+  any version in shot.versions { version.origin is :rippled(made_by) and made_by == number }
+}
 
 spec fn can_move(shot: Shot, delta: Cdl, bounds: Bounds) -> Bool {
   is_within(latest(shot).moved(delta), bounds)
@@ -146,6 +226,15 @@ spec fn has_effect(was: Show, change: Change, now: Show) -> Bool {
         was.shots[at].versions[version - 1].grade,
         :reverted(version),
       )
+    :ripple(Ripple { first, last, delta }) => changes_only(was, now, first, last)
+      and every at in first..last + 1 {
+        gains(
+          was.shots[at],
+          now.shots[at],
+          latest(was.shots[at]).moved(delta),
+          :rippled(now.ripples.size),
+        )
+      }
   }
 }
 

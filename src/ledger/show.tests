@@ -58,3 +58,28 @@ test "a revert needs a version that exists" {
   version = each(Int.min_value(), -1, 0, 2)
   expect show.apply(:revert(0, version)) fails :no_such_version(0, _)
 }
+
+fn ripple_of(first: Size, last: Size, amount: F64) -> Change {
+  :ripple(Ripple { first, last, delta: saturate(amount) })
+}
+
+test "a ripple moves each shot in its range from its own grade, and no other shot" {
+  var show = three_shots()
+  show.apply(:adjust(1, saturate(1)))
+  show.apply(ripple_of(0, 1, 0.5))
+  show.apply(ripple_of(2, 2, -1))
+  expect saturations(show) == [[1.0, 1.5], [1.0, 2.0, 2.5], [1.0, 0.0]]
+  expect show.touched_by(1) == [Touch { shot: 0, version: 2 }, Touch { shot: 1, version: 3 }]
+  expect show.touched_by(2) == [Touch { shot: 2, version: 2 }]
+  expect show.touched_by(each(Int.min_value(), 0, 3)) is none
+}
+
+test "a ripple that one shot can't take changes none of them" {
+  var show = three_shots()
+  show.apply(:adjust(2, saturate(3)))
+  expect show.apply(ripple_of(0, 2, 0.5)) fails :out_of_bounds(2, :saturation)
+  expect show.apply(ripple_of(1, 0, 0.5)) fails :backward_range(1, 0)
+  expect show.apply(ripple_of(0, 3, 0.5)) fails :no_such_position
+  expect saturations(show) == [[1.0], [1.0], [1.0, 4.0]]
+  expect show.ripples.is_empty()
+}
