@@ -1,0 +1,33 @@
+// What the log holds: a show's bounds, and then each change in the order that it was made. Every
+// float is written as its 64 bits. Replay redoes the arithmetic, so the meaning of a change that's
+// already in a log must never be altered.
+import bytes { Bytes }
+import grade/bounds { Bounds }
+import ./show { Change, Show }
+
+pub type Record = declare(Bounds) | change(Change)
+
+pub Record is Bytes { is_saved = true }
+
+// Applies the log's next record to `replayed`, which is none until the bounds have been read.
+// Returns false for a record that this program wouldn't have written there.
+pub fn replay(edit replayed: Show?, encoded: [u8]) -> Bool {
+  record = bytes.try_decode<Record>(encoded) else return false
+  match record {
+    :declare(bounds) => {
+      if replayed is not none { return false }
+      replayed = Show.new(bounds)
+    }
+    :change(change) => {
+      edit show = replayed else return false
+      show.apply(change) catch _ { return false }
+    }
+  }
+
+  true
+}
+
+// A record reads back with the bits that it was written with.
+pub proof fn reads_back(record: Record) {
+  claim bytes.try_decode<Record>(bytes.encode(record)) is some(read) and identical(read, record)
+}

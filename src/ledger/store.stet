@@ -1,0 +1,66 @@
+// Keeps a show in a folder. The log is the only data, so it's never compacted: opening a show
+// replays all of it.
+pub module
+
+import bytes
+import io
+import grade/bounds { Bounds }
+import server/wal
+import ./records { Record }
+import ./show { Change, Show, is_allowed }
+
+const log_name = "grades"
+
+pub type OpenError = no_show | show_exists
+
+// A show that's open for changes. It keeps other writers out until it's dropped.
+pub unique type Ledger { pub readonly show: Show, log: wal.BlockingLog }
+
+// Starts a show with no shots. It also finishes a `create` that a crash interrupted.
+pub fn create(folder: Path, bounds: Bounds) {
+  var replayed: Show? = none
+  var log = wal.open_blocking(folder, log_name, record => records.replay(edit replayed, record))
+  if replayed is not none { fail OpenError.show_exists }
+  log.append(bytes.encode(Record.declare(bounds)))
+}
+
+pub fn open(folder: Path) -> Ledger {
+  // Opening a log would create one, and a mistyped folder shouldn't get that.
+  if not io.exists("{folder}/{log_name}.0") and not io.exists("{folder}/{log_name}.1") {
+    fail OpenError.no_show
+  }
+
+  var replayed: Show? = none
+  log = wal.open_blocking(folder, log_name, record => records.replay(edit replayed, record))
+  Ledger { show: replayed else fail OpenError.no_show, log }
+}
+
+// Replays a show without locking or changing it, so this works while a session has it open.
+pub fn read(folder: Path) -> Show {
+  var replayed: Show? = none
+  wal.read(folder, log_name, record => records.replay(edit replayed, record)) catch e {
+    if e.cause is :missing { fail OpenError.no_show }
+    fail e
+  }
+
+  replayed else fail OpenError.no_show
+}
+
+// Makes a change, and returns once it's safe on the disk.
+pub fn Ledger.record(edit self, change: Change) {
+  // Only a change that will replay is logged, and the show only takes one that was logged.
+  claim before wal.BlockingLog.append(_, encoded) {
+    is_allowed(old @show, change) and encoded == bytes.encode(Record.change(change))
+  }
+
+  claim before Show.apply(_, applied) {
+    identical(applied, change) and wal.BlockingLog.append returned _
+  }
+
+  claim if succeeds { Show.apply returned _ }
+  claim if fails { identical(@show, old @show) }
+
+  if @show.refusal(change) is some(reason) { fail reason }
+  @log.append(bytes.encode(Record.change(change)))
+  @show.apply(change)
+}

@@ -1,0 +1,46 @@
+import system { FakeDisk }
+import grade/cdl { Cdl, gray, no_change }
+import ./show { Ripple }
+
+with Fs, Disk, FileInfo, FileControl = FakeDisk.new()
+
+fn all_bits(show: Show) -> List<List<List<u64>>> {
+  show.shots.map(shot => shot.versions.map(version => version.grade.bits()))
+}
+
+// Records each kind of change, with amounts that have to be rounded, and returns the show.
+fn grade_a_show() -> Show {
+  create("show", bounds.usual)
+  var ledger = open("show")
+  delta = Cdl { slope: gray(0.1), offset: gray(-1e-310), power: gray(1.0 / 3), saturation: 0.7 }
+  for name in ["a", "b", "c"] { ledger.record(:add(name)) }
+  ledger.record(:set(2, Cdl { ..cdl.neutral, offset: gray(-0.0) }))
+  ledger.record(:adjust(0, delta))
+  ledger.record(:ripple(Ripple { first: 0, last: 1, delta }))
+  ledger.record(:revert(0, 2))
+  expect ledger.record(:adjust(1, Cdl { ..no_change, saturation: 9 })) fails
+  ledger.show
+}
+
+test "a show has the same bits after a power cut" (seed: u8) {
+  before = grade_a_show()
+  Disk.restart(Int(seed))
+  expect all_bits(read("show")) == all_bits(before)
+  expect all_bits(open("show").show) == all_bits(before)
+}
+
+test "a show is created once, and only by create" {
+  expect open("show") fails OpenError.no_show
+  expect read("show") fails OpenError.no_show
+  expect not io.exists("show")
+  create("show", bounds.usual)
+  expect create("show", bounds.usual) fails OpenError.show_exists
+}
+
+test "a change that the disk refuses isn't made" {
+  create("show", bounds.usual)
+  var ledger = open("show")
+  Disk.failing_syncs = 1
+  expect ledger.record(:add("a")) fails
+  expect ledger.show.shots.is_empty() and read("show").shots.is_empty()
+}
