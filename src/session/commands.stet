@@ -1,0 +1,114 @@
+// The commands and their options. The comments here are what --help prints.
+pub module
+
+import cli
+import grade/bounds { Bounds, Range }
+import grade/cdl { Cdl, Rgb }
+
+pub type Command =
+  | init(Declaration)                          // start a show, and declare its bounds
+  | add(shot: NewName)                         // add a shot at the end, with a neutral grade
+  | set(shot: Text, Controls)                  // give a shot these values, and keep its others
+  | adjust(shot: Text, Controls)               // add these amounts to a shot's values
+  | ripple(first: Text, last: Text, Controls)  // add these amounts to every shot from FIRST to LAST
+  | revert(shot: Text, version: Int)           // give a shot the grade of an earlier version
+  | show(shot: Text, version: Int?, Style)     // print a shot's grade, now or at a version
+
+pub Command is cli.Cli
+
+pub fn Command.is_change(self) -> Bool {
+  match self {
+    :init(_) | :add(_) | :set(_, _) | :adjust(_, _) | :ripple(_, _, _) | :revert(_, _) => true
+    :show(_, _, _) => false
+  }
+}
+
+// A name has to read back as one word of a session's line, and not as an option.
+pub type NewName = Text
+  where is_one_word(it), "has to be one printable word, with no dash at its start"
+
+fn is_one_word(name: Str) -> Bool {
+  not name.is_empty()
+    and not name.starts_with("-")
+    and not name.chars.any(c => c.is_space() or c.is_unsafe_to_print())
+}
+
+pub data Declaration {
+  power: Limits?,       // the bounds of each channel's power (0.1,4 unless given)
+  saturation: Limits?,  // the bounds of saturation (0,4 unless given)
+}
+
+pub Declaration is cli.Cli {
+  power as "--power LOW,HIGH", saturation as "--saturation LOW,HIGH"
+}
+
+pub fn Declaration.bounds(self) -> Bounds {
+  Bounds {
+    power: @power?.range else bounds.usual.power,
+    saturation: @saturation?.range else bounds.usual.saturation,
+  }
+}
+
+pub data Controls {
+  slope: Channels?,   // one number for each channel, or one for all three
+  offset: Channels?,  // the same
+  power: Channels?,   // the same
+  saturation: F64?,   // one number
+}
+  where slope is not none or offset is not none or power is not none or saturation is not none,
+    "give --slope, --offset, --power or --saturation"
+
+pub Controls is cli.Cli {
+  slope as "--slope R,G,B", offset as "--offset R,G,B", power as "--power R,G,B"
+}
+
+// Returns the values that were given, with those of `others` for the rest.
+pub fn Controls.over(self, others: Cdl) -> Cdl {
+  Cdl {
+    slope: @slope?.color else others.slope,
+    offset: @offset?.color else others.offset,
+    power: @power?.color else others.power,
+    saturation: @saturation else others.saturation,
+  }
+}
+
+pub data Style {
+  bits: Bool,  // print each value's 64 bits in hex
+}
+
+pub Style is cli.Cli
+
+pub data Channels { color: Rgb }
+
+pub Channels is Shown, FromText {
+  misfit = "must be one number, or three with commas between them"
+
+  fn text(self) -> Text { "{@color.red},{@color.green},{@color.blue}" }
+
+  fn read(text: Str) -> Channels? {
+    match try read_numbers(text) {
+      [all] => Channels { color: cdl.gray(all) }
+      [red, green, blue] => Channels { color: Rgb { red, green, blue } }
+      else => none
+    }
+  }
+}
+
+pub data Limits { range: Range }
+
+pub Limits is Shown, FromText {
+  misfit = "must be LOW,HIGH, and include the 1 that every shot starts with"
+
+  fn text(self) -> Text { "{@range.low},{@range.high}" }
+
+  fn read(text: Str) -> Limits? {
+    [low, high] = try read_numbers(text) else return none
+    if low <= 1 <= high { Limits { range: Range { low, high } } } else { none }
+  }
+}
+
+fn read_numbers(text: Str) -> List<F64>? {
+  var numbers = List<F64>()
+  for part in text.split(',') { numbers.push(try part.to_float()) }
+  numbers
+}

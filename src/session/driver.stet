@@ -1,0 +1,77 @@
+// Runs commands against a show's folder, and reports how they went.
+pub module
+
+import error
+import io
+import system
+import ledger/show { Refusal }
+import ledger/store { Ledger, OpenError }
+import ./commands { Command }
+import ./reports
+import ./steps { Refused, step_for }
+
+const exit_refused: u8 = 1
+const exit_failed: u8 = 3
+
+type OutputLost { reason: io.Error }
+
+// Runs one command, and returns the exit code.
+pub fn run(folder: Path, command: Command) -> u8 {
+  dispatch(folder, command) catch e {
+    return match e {
+      Refused(refused) => complain(exit_refused, refused.message)
+      OpenError(:no_show) => complain(exit_refused, "there's no show there. Start one with init")
+      OpenError(:show_exists) => complain(exit_refused, "the show already exists")
+      OutputLost(lost) =>
+        complain(exit_failed, "the command was done, but its output was lost: {lost.reason}")
+      io.Error(failure) => complain(exit_failed, "{failure}")
+      error.Error(failure) => complain(exit_failed, storage_text(failure))
+    }
+  }
+
+  0
+}
+
+fn dispatch(folder: Path, command: Command) {
+  if command is :init(declaration) {
+    store.create(folder, declaration.bounds())
+  } else if command.is_change() {
+    var ledger = store.open(folder)
+    perform(edit ledger, command)
+  } else {
+    :print(text) = step_for(store.read(folder), command) else panic("a query asked for a change")
+    print(text)
+  }
+}
+
+fn perform(edit ledger: Ledger, command: Command) {
+  match step_for(ledger.show, command) {
+    :print(text) => print(text)
+    :record(change) => {
+      ledger.record(change) catch Refusal(_) { panic("a change was refused after its check") }
+      print(reports.receipt(ledger.show, change))
+    }
+  }
+}
+
+fn print(text: Str) {
+  io.write_stdout(text) catch reason { fail OutputLost { reason } }
+}
+
+fn storage_text(failure: error.Error) -> Text {
+  if failure.cause is :busy and failure.had_no_effect() {
+    return "the show is in use by another run"
+  }
+
+  doubt = if failure.had_no_effect() {
+    ""
+  } else {
+    ". The change may have been saved, so look before you repeat it"
+  }
+
+  "{failure.operator_message()}{doubt}"
+}
+
+fn complain(exit_code: u8, message: Str) -> u8 {
+  io.report(exit_code, "grades: {system.unquoted_line(message)}")
+}

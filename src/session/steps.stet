@@ -1,0 +1,51 @@
+// Works out what a command means for a show, without changing the show or touching a file.
+import grade/cdl { no_change }
+import ledger/show { Change, Refusal, Ripple, Show }
+import ./commands { Command }
+import ./reports
+
+pub type Step = record(Change) | print(Text)
+
+// A command that can't be done. Nothing has changed.
+pub data Refused { message: Text }
+
+pub fn step_for(show: Show, command: Command) -> Step {
+  match command {
+    :init(_) => fail Refused { message: "the show already exists" }
+    :add(name) => checked(show, :add(name))
+    :set(name, controls) => {
+      at = position(show, name)
+      checked(show, :set(at, controls.over(show.shots[at].grade())))
+    }
+    :adjust(name, controls) =>
+      checked(show, :adjust(position(show, name), controls.over(no_change)))
+    :ripple(from, to, controls) => {
+      (first, last) = (position(show, from), position(show, to))
+      checked(show, :ripple(Ripple { first, last, delta: controls.over(no_change) }))
+    }
+    :revert(name, version) => checked(show, :revert(position(show, name), version))
+    :show(name, wanted, style) => {
+      at = position(show, name)
+      version = wanted else show.shots[at].versions.size
+      check_version(show, at, version)
+      :print(reports.version_line(show.shots[at], version, style))
+    }
+  }
+}
+
+fn checked(show: Show, change: Change) -> Step {
+  if show.refusal(change) is some(reason) { fail refused(show, reason) }
+  :record(change)
+}
+
+fn position(show: Show, name: Str) -> Size {
+  show.find(name) else fail Refused { message: "there's no shot named {name}" }
+}
+
+fn check_version(show: Show, at: Size, version: Int) {
+  if show.shots[at].grade_at(version) is none { fail refused(show, :no_such_version(at, version)) }
+}
+
+fn refused(show: Show, reason: Refusal) -> Refused {
+  Refused { message: reports.refusal_text(show, reason) }
+}
