@@ -39,6 +39,72 @@ test "a shot is set, adjusted, rippled and reverted" with scenarios {
   })
 }
 
+test "the history can be listed, compared and traced to its ripples" with scenarios {
+  with_show(() => {
+    for command in [
+      "set b --slope 2",
+      "ripple b c --saturation 0.5",
+      "revert b 1",
+      "adjust b --offset 0,0.125,0",
+      "add d",
+    ] {
+      _ = output(command)
+    }
+
+    expect output("list") == """
+      a v1 slope 1,1,1 offset 0,0,0 power 1,1,1 saturation 1
+      b v5 slope 1,1,1 offset 0,0.125,0 power 1,1,1 saturation 1
+      c v2 slope 1,1,1 offset 0,0,0 power 1,1,1 saturation 1.5
+      d v1 slope 1,1,1 offset 0,0,0 power 1,1,1 saturation 1
+
+      """
+    expect output("history b") == """
+      v1 slope 1,1,1 offset 0,0,0 power 1,1,1 saturation 1 (added)
+      v2 slope 2,2,2 offset 0,0,0 power 1,1,1 saturation 1 (set)
+      v3 slope 2,2,2 offset 0,0,0 power 1,1,1 saturation 1.5 (ripple 1)
+      v4 slope 1,1,1 offset 0,0,0 power 1,1,1 saturation 1 (reverted to v1)
+      v5 slope 1,1,1 offset 0,0.125,0 power 1,1,1 saturation 1 (adjusted)
+
+      """
+    expect output("touched 1") == """
+      ripple 1 added slope 0,0,0 offset 0,0,0 power 0,0,0 saturation 0.5
+      b v2 -> v3
+      c v1 -> v2
+
+      """
+    expect output("compare b 3 5") == """
+      b             v3   v5
+      slope red     2    1      *
+      slope green   2    1      *
+      slope blue    2    1      *
+      offset red    0    0
+      offset green  0    0.125  *
+      offset blue   0    0
+      power red     1    1
+      power green   1    1
+      power blue    1    1
+      saturation    1.5  1      *
+
+      """
+  })
+}
+
+test "the digest notices the last bit of an old version" with scenarios {
+  scenarios.run(main, autostart: false, () => {
+    digests = [("one", "1.1"), ("two", "1.1"), ("three", "1.1000000000000003")].map(
+      ((show, slope)) => {
+        for command in ["init", "add a", "set a --slope 1,1,{slope}", "revert a 1"] {
+          expect run_command("{show} {command}").exit_code == 0
+        }
+
+        run_command("{show} digest").stdout
+      }
+    )
+
+    expect digests[0] == digests[1] and digests[0] != digests[2]
+  })
+}
+
 test "a refusal says why" with scenarios {
   with_show(() => {
     expect_refusal("init", "the show already exists")
@@ -46,6 +112,8 @@ test "a refusal says why" with scenarios {
     expect_refusal("show z", "there's no shot named z")
     expect_refusal("show a 0", "a has no version 0, and its latest is 1")
     expect_refusal("revert a 2", "a has no version 2, and its latest is 1")
+    expect_refusal("compare a 1 2", "a has no version 2, and its latest is 1")
+    expect_refusal("touched 1", "there's no ripple 1")
     expect_refusal("ripple c a --slope 1", "c comes after a")
     expect_refusal(
       "set b --power 1,1,0",
@@ -102,18 +170,21 @@ table Sample | command: Str {
   show       | "film show a"
 }
 
-const every_shot: List<Text> = ["film show a", "film show b", "film show c", "film show d"]
+// These differ after a recovery, so the tests compare what the show holds instead.
+const log_files: List<Text> = ["film/grades.0", "film/grades.1", "film/grades.torn"]
+
+const whole_show: List<Text> = ["film list", "film digest"]
 
 test "two commands at once act as if one ran after the other" with scenarios {
   (first, second) = (each(Sample.all), each(Sample.adjust, Sample.show))
-  with_show(() => check_concurrent(first.command, second.command, reads: every_shot, busy: [
+  with_show(() => check_concurrent(first.command, second.command, reads: whole_show, busy: [
     "in use",
   ]))
 }
 
 test "whatever fails, a change is made completely or not at all" with scenarios {
   sample = each(Sample.add, Sample.set, Sample.adjust, Sample.ripple, Sample.revert)
-  with_show(() => check_all_or_nothing(sample.command, reads: every_shot, ignored_files: [
+  with_show(() => check_all_or_nothing(sample.command, reads: whole_show, ignored_files: [
     "film/grades.0", "film/grades.1", "film/grades.torn",
   ]))
 }
@@ -122,7 +193,7 @@ test "whatever fails, a show is started or can be started again" with scenarios 
   scenarios.run(
     main,
     autostart: false,
-    () => check_all_or_nothing("film init", reads: ["film show a"], ignored_files: [
+    () => check_all_or_nothing("film init", reads: whole_show, ignored_files: [
       "film/grades.0", "film/grades.1", "film/grades.torn",
     ]),
   )

@@ -6,20 +6,26 @@ import grade/bounds { Bounds, Range }
 import grade/cdl { Cdl, Rgb }
 
 pub type Command =
-  | init(Declaration)                          // start a show, and declare its bounds
-  | add(shot: NewName)                         // add a shot at the end, with a neutral grade
-  | set(shot: Text, Controls)                  // give a shot these values, and keep its others
-  | adjust(shot: Text, Controls)               // add these amounts to a shot's values
+  | init(Declaration)  // start a show, and declare its bounds
+  | add(shot: NewName)  // add a shot at the end, with a neutral grade
+  | set(shot: Text, Controls)  // give a shot these values, and keep its others
+  | adjust(shot: Text, Controls)  // add these amounts to a shot's values
   | ripple(first: Text, last: Text, Controls)  // add these amounts to every shot from FIRST to LAST
-  | revert(shot: Text, version: Int)           // give a shot the grade of an earlier version
-  | show(shot: Text, version: Int?, Style)     // print a shot's grade, now or at a version
+  | revert(shot: Text, version: Int)  // give a shot the grade of an earlier version
+  | show(shot: Text, version: Int?, Style)  // print a shot's grade, now or at a version
+  | list(Style)  // print every shot's grade
+  | history(shot: Text, Style)  // print each version of a shot, and what made it
+  | compare(shot: Text, left: Int, right: Int, Style)  // print two versions of a shot side by side
+  | touched(ripple: Int)  // print the shots that a ripple touched
+  | digest  // print a checksum of every version of every shot
 
 pub Command is cli.Cli
 
 pub fn Command.is_change(self) -> Bool {
   match self {
     :init(_) | :add(_) | :set(_, _) | :adjust(_, _) | :ripple(_, _, _) | :revert(_, _) => true
-    :show(_, _, _) => false
+    :show(_, _, _) | :list(_) | :history(_, _) | :compare(_, _, _, _) | :touched(_) | :digest =>
+      false
   }
 }
 

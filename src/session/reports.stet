@@ -1,14 +1,70 @@
 // The text that's printed about a show. A number is printed with the fewest digits that read back
 // as its exact bits.
+import unicode
 import grade/cdl { Cdl, Rgb }
-import ledger/show { Change, Refusal, Shot, Show }
+import ledger/show { Change, Origin, Refusal, Shot, Show, Touch }
 import ./commands { Style }
+
+const plain = Style { bits: false }
 
 pub fn version_line(shot: Shot, version: Int, style: Style) -> Text {
   "{shot.name} v{version} {grade_text(shot.versions[version - 1].grade, style)}\n"
 }
 
 fn latest_line(shot: Shot, style: Style) -> Text { version_line(shot, shot.versions.size, style) }
+
+pub fn listing(show: Show, style: Style) -> Text {
+  show.shots.map(shot => latest_line(shot, style)).join("")
+}
+
+pub fn history(shot: Shot, style: Style) -> Text {
+  var text = ""
+  for index, version in shot.versions {
+    text.add("v{index + 1} {grade_text(version.grade, style)} ({origin_text(version.origin)})\n")
+  }
+
+  text
+}
+
+fn origin_text(origin: Origin) -> Text {
+  match origin {
+    :added => "added"
+    :set => "set"
+    :adjusted => "adjusted"
+    :reverted(version) => "reverted to v{version}"
+    :rippled(number) => "ripple {number}"
+  }
+}
+
+// In the order of `Cdl.values`.
+const value_names: List<Text> = [
+  "slope red", "slope green", "slope blue", "offset red", "offset green", "offset blue",
+  "power red", "power green", "power blue", "saturation",
+]
+
+// A star marks each value whose bits differ.
+pub fn comparison(shot: Shot, left: Int, right: Int, style: Style) -> Text {
+  left_values = shot.versions[left - 1].grade.values()
+  right_values = shot.versions[right - 1].grade.values()
+  var rows: List<List<Text>> = [[shot.name, "v{left}", "v{right}"]]
+  for i, name in value_names {
+    (a, b) = (left_values[i], right_values[i])
+    var row: List<Text> = [name, number_text(a, style), number_text(b, style)]
+    if a.bits() != b.bits() { row.push("*") }
+    rows.push(row)
+  }
+
+  unicode.format_table(rows, [])
+}
+
+pub fn ripple_report(show: Show, number: Int, touches: [Touch]) -> Text {
+  var text = "ripple {number} added {grade_text(show.ripples[number - 1].delta, plain)}\n"
+  for touch in touches {
+    text.add("{show.shots[touch.shot].name} v{touch.version - 1} -> v{touch.version}\n")
+  }
+
+  text
+}
 
 fn grade_text(grade: Cdl, style: Style) -> Text {
   [
@@ -32,7 +88,6 @@ fn number_text(value: F64, style: Style) -> Text {
 
 // Confirms the change that `show` has just taken.
 pub fn receipt(show: Show, change: Change) -> Text {
-  plain = Style { bits: false }
   match change {
     :add(_) => latest_line(show.shots[show.shots.size - 1], plain)
     :set(at, _) | :adjust(at, _) | :revert(at, _) => latest_line(show.shots[at], plain)

@@ -1,5 +1,6 @@
 // Works out what a command means for a show, without changing the show or touching a file.
 import grade/cdl { no_change }
+import ledger/digest
 import ledger/show { Change, Refusal, Ripple, Show }
 import ./commands { Command }
 import ./reports
@@ -30,6 +31,18 @@ pub fn step_for(show: Show, command: Command) -> Step {
       check_version(show, at, version)
       :print(reports.version_line(show.shots[at], version, style))
     }
+    :list(style) => :print(reports.listing(show, style))
+    :history(name, style) => :print(reports.history(show.shots[position(show, name)], style))
+    :compare(name, left, right, style) => {
+      at = position(show, name)
+      for version in [left, right] { check_version(show, at, version) }
+      :print(reports.comparison(show.shots[at], left, right, style))
+    }
+    :touched(number) => {
+      touches = show.touched_by(number) else fail Refused { message: "there's no ripple {number}" }
+      :print(reports.ripple_report(show, number, touches))
+    }
+    :digest => :print("{digest.of(show)}\n")
   }
 }
 
