@@ -1,5 +1,8 @@
 // These tests run the real main on a simulated machine.
-import server/scenarios { CommandResult, check_all_or_nothing, check_concurrent, run_command }
+import server/scenarios {
+  CommandResult, becomes_true, check_all_or_nothing, check_concurrent, power_loss, run_command,
+  set_disk_fault, start_command,
+}
 
 // Runs a command on the show in the folder "film", and returns what it printed.
 fn output(command: Str) -> Text {
@@ -197,4 +200,85 @@ test "whatever fails, a show is started or can be started again" with scenarios 
       "film/grades.0", "film/grades.1", "film/grades.torn",
     ]),
   )
+}
+
+test "a session reports a bad line, and carries on" with scenarios {
+  with_show(() => {
+    lines =
+      "# reel 1\n\nadjust z --slope 1\n  adjust a --slope 1\r\nadjust a\nsession\ninit\nshow a 1\n"
+    result = run_command("film session", input: concat([lines, [0xff]]))
+    expect result.exit_code == 1
+    expect result.stdout.lines() == [
+      "a v2 slope 2,2,2 offset 0,0,0 power 1,1,1 saturation 1",
+      "a v1 slope 1,1,1 offset 0,0,0 power 1,1,1 saturation 1",
+    ]
+    expect result.stderr.lines() == [
+      "grades: line 3: there's no shot named z",
+      "grades: line 5: give --slope, --offset, --power or --saturation",
+      "grades: line 6: this is already a session",
+      "grades: line 7: the show already exists",
+      "grades: line 9: the line isn't UTF-8",
+    ]
+    expect run_command("film session", input: "help").stdout.contains("ripple")
+  })
+}
+
+test "an open session keeps out other writers, but not readers, and survives a power cut"
+    with scenarios {
+  with_show(() => {
+    session = start_command("film session")
+    session.type_text("ripple a b --slope 0.1\n")
+    expect becomes_true(1s, () => session.stdout() == "ripple 1 touched 2 shots\n")
+    expect run_command("film add d")
+      == CommandResult { exit_code: 3, stderr: "grades: the show is in use by another run\n" }
+    expect output("show b").starts_with("b v2 slope 1.1,1.1,1.1 ")
+
+    before = output("digest")
+    power_loss()
+    expect output("digest") == before
+    _ = output("add d")
+  })
+}
+
+test "a session stops when the disk fails, and confirms nothing more" with scenarios {
+  with_show(() => {
+    session = start_command("film session")
+    session.type_text("add d\n")
+    expect becomes_true(1s, () => session.stdout().lines().size == 1)
+    set_disk_fault(:error)
+    session.type_text("add e\nadd f\n")
+    expect session.wait_for_exit(1m) == 3 and session.stdout().lines().size == 1
+    set_disk_fault(:ok)
+    expect output("list").lines().size == 4
+  })
+}
+
+const edits: List<Text> = [
+  "ripple a c --slope 0.1",
+  "adjust b --power 0.7",
+  "revert a 1",
+  "ripple a b --offset 1e-3",
+]
+
+test "whatever fails, a session keeps each change that it confirmed, and at most one more"
+    with scenarios {
+  with_show(() => {
+    // Another show takes the same edits with no faults.
+    for command in ["init", "add a", "add b", "add c"] { _ = run_command("twin {command}") }
+    var digests: List<Text> = [run_command("twin digest").stdout]
+    for command in edits {
+      _ = run_command("twin {command}")
+      digests.push(run_command("twin digest").stdout)
+    }
+
+    confirmed =
+      simulate(() => run_command("film session", input: edits.join("\n"))).stdout.lines().size
+    seen = output("digest")
+    expect digests.find(seen) is some(kept) and confirmed <= kept <= confirmed + 1
+
+    // What a reader has been told can't be taken back by a later power cut.
+    power_loss()
+    expect output("digest") == seen
+    expect run_command("film session", input: "digest").stdout == seen
+  })
 }

@@ -10,6 +10,7 @@ import ./records { Record }
 import ./show { Change, Show, is_allowed }
 
 const log_name = "grades"
+const log_files: List<Text> = ["{log_name}.0", "{log_name}.1"]
 
 pub type OpenError = no_show | show_exists
 
@@ -26,9 +27,7 @@ pub fn create(folder: Path, bounds: Bounds) {
 
 pub fn open(folder: Path) -> Ledger {
   // Opening a log would create one, and a mistyped folder shouldn't get that.
-  if not io.exists("{folder}/{log_name}.0") and not io.exists("{folder}/{log_name}.1") {
-    fail OpenError.no_show
-  }
+  if not log_files.any(name => io.exists("{folder}/{name}")) { fail OpenError.no_show }
 
   var replayed: Show? = none
   log = wal.open_blocking(folder, log_name, record => records.replay(edit replayed, record))
@@ -41,6 +40,12 @@ pub fn read(folder: Path) -> Show {
   wal.read(folder, log_name, record => records.replay(edit replayed, record)) catch e {
     if e.cause is :missing { fail OpenError.no_show }
     fail e
+  }
+
+  // The last record may be one that its writer hasn't synced, and a power cut mustn't take back a
+  // grade that the render farm has been given. Read-only media have nothing to sync.
+  for name in log_files {
+    io.sync("{folder}/{name}") catch io.Error { reason: :read_only | :unsupported, .. } {}
   }
 
   replayed else fail OpenError.no_show

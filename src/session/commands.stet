@@ -18,12 +18,14 @@ pub type Command =
   | compare(shot: Text, left: Int, right: Int, Style)  // print two versions of a shot side by side
   | touched(ripple: Int)  // print the shots that a ripple touched
   | digest  // print a checksum of every version of every shot
+  | session  // run commands from standard input, one on each line
 
 pub Command is cli.Cli
 
-pub fn Command.is_change(self) -> Bool {
+pub fn Command.writes(self) -> Bool {
   match self {
-    :init(_) | :add(_) | :set(_, _) | :adjust(_, _) | :ripple(_, _, _) | :revert(_, _) => true
+    :init(_) | :add(_) | :set(_, _) | :adjust(_, _) | :ripple(_, _, _) | :revert(_, _) | :session =>
+      true
     :show(_, _, _) | :list(_) | :history(_, _) | :compare(_, _, _, _) | :touched(_) | :digest =>
       false
   }

@@ -1,6 +1,7 @@
 // Runs commands against a show's folder, and reports how they went.
 pub module
 
+import cli
 import error
 import io
 import system
@@ -28,19 +29,50 @@ pub fn run(folder: Path, command: Command) -> u8 {
       error.Error(failure) => complain(exit_failed, storage_text(failure))
     }
   }
-
-  0
 }
 
-fn dispatch(folder: Path, command: Command) {
+fn dispatch(folder: Path, command: Command) -> u8 {
   if command is :init(declaration) {
     store.create(folder, declaration.bounds())
-  } else if command.is_change() {
+  } else if command is :session {
+    return run_session(folder)
+  } else if command.writes() {
     var ledger = store.open(folder)
     perform(edit ledger, command)
   } else {
     :print(text) = step_for(store.read(folder), command) else panic("a query asked for a change")
     print(text)
+  }
+
+  0
+}
+
+// A mistake in one line doesn't end the session, but a failure of the disk does.
+fn run_session(folder: Path) -> u8 {
+  var ledger = store.open(folder), line_number = 0, exit_code: u8 = 0
+  io.each_stdin_line(line => {
+    line_number += 1
+    run_line(edit ledger, line) catch Refused(refused) {
+      exit_code = complain(exit_refused, "line {line_number}: {refused.message}")
+    }
+  })
+
+  exit_code
+}
+
+fn run_line(edit ledger: Ledger, line: [u8]) {
+  if line.trim().is_empty() or line.trim().starts_with("#") { return }
+
+  text = line.utf8() else fail Refused { message: "the line isn't UTF-8" }
+  if parse(text.words().list()) is some(command) { perform(edit ledger, command) }
+}
+
+// Returns none if the words asked for help, after printing it.
+fn parse(words: [Str]) -> Command? {
+  cli.parse<Command>("grades", words) catch e {
+    if e.reason is not :help { fail Refused { message: "{e}" } }
+    for line in e.help { print("{line}\n") }
+    none
   }
 }
 
