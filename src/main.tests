@@ -282,3 +282,32 @@ test "whatever fails, a session keeps each change that it confirmed, and at most
     expect run_command("film session", input: "digest").stdout == seen
   })
 }
+
+test "a simulated crash replays to the same digest, and leaves the show alone" with scenarios {
+  with_show(() => {
+    ripple = "ripple a c --power 0.1"
+    lines = [
+      "adjust b --power 0.2",
+      "digest",
+      "crash",
+      "crash {ripple}",
+      "digest",
+      ripple,
+      "digest",
+    ]
+    result = run_command("film session", input: lines.join("\n"))
+    expect result.exit_code == 0 and result.stderr == ""
+    printed = result.stdout.lines()
+    (before, after) = (printed[1], printed[7])
+    expect before != after
+    expect printed[2..7] == [
+      "crash: replayed to the current grades, bit for bit ({before})",
+      "crash halfway through the write: replayed to the current grades, bit for bit ({before})",
+      "crash after the write: replayed to the changed grades, bit for bit ({after})",
+      before,
+      "ripple 1 touched 3 shots",
+    ]
+    expect run_command("film session", input: "crash list")
+      == CommandResult { exit_code: 1, stderr: "grades: line 1: only a change can follow crash\n" }
+  })
+}

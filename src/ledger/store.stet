@@ -10,7 +10,7 @@ import ./records { Record }
 import ./show { Change, Show, is_allowed }
 
 const log_name = "grades"
-const log_files: List<Text> = ["{log_name}.0", "{log_name}.1"]
+internal const log_files: List<Text> = ["{log_name}.0", "{log_name}.1"]
 
 pub type OpenError = no_show | show_exists
 

@@ -18,7 +18,7 @@ pub type Command =
   | compare(shot: Text, left: Int, right: Int, Style)  // print two versions of a shot side by side
   | touched(ripple: Int)  // print the shots that a ripple touched
   | digest  // print a checksum of every version of every shot
-  | session  // run commands from standard input, one on each line
+  | session  // run lines of standard input: commands, or `crash [CHANGE]` to simulate one
 
 pub Command is cli.Cli
 

@@ -5,6 +5,7 @@ import cli
 import error
 import io
 import system
+import ledger/drills { Recovery }
 import ledger/show { Refusal }
 import ledger/store { Ledger, OpenError }
 import ./commands { Command }
@@ -15,6 +16,7 @@ const exit_refused: u8 = 1
 const exit_failed: u8 = 3
 
 type OutputLost { reason: io.Error }
+type DrillFailed {}
 
 // Runs one command, and returns the exit code.
 pub fn run(folder: Path, command: Command) -> u8 {
@@ -25,6 +27,7 @@ pub fn run(folder: Path, command: Command) -> u8 {
       OpenError(:show_exists) => complain(exit_refused, "the show already exists")
       OutputLost(lost) =>
         complain(exit_failed, "the command was done, but its output was lost: {lost.reason}")
+      DrillFailed(_) => complain(exit_failed, "the log doesn't replay to this session's grades")
       io.Error(failure) => complain(exit_failed, "{failure}")
       error.Error(failure) => complain(exit_failed, storage_text(failure))
     }
@@ -52,7 +55,7 @@ fn run_session(folder: Path) -> u8 {
   var ledger = store.open(folder), line_number = 0, exit_code: u8 = 0
   io.each_stdin_line(line => {
     line_number += 1
-    run_line(edit ledger, line) catch Refused(refused) {
+    run_line(edit ledger, folder, line) catch Refused(refused) {
       exit_code = complain(exit_refused, "line {line_number}: {refused.message}")
     }
   })
@@ -60,11 +63,31 @@ fn run_session(folder: Path) -> u8 {
   exit_code
 }
 
-fn run_line(edit ledger: Ledger, line: [u8]) {
+fn run_line(edit ledger: Ledger, folder: Path, line: [u8]) {
   if line.trim().is_empty() or line.trim().starts_with("#") { return }
 
   text = line.utf8() else fail Refused { message: "the line isn't UTF-8" }
-  if parse(text.words().list()) is some(command) { perform(edit ledger, command) }
+  words = text.words().list()
+  match words {
+    ["crash"] => report_drill("crash", drills.crash(ledger, folder))
+    ["crash", ..] => if parse(words[1..]) is some(command) { crash_during(ledger, folder, command) }
+    else => if parse(words) is some(command) { perform(edit ledger, command) }
+  }
+}
+
+fn crash_during(ledger: Ledger, folder: Path, command: Command) {
+  :record(change) = step_for(ledger.show, command)
+    else fail Refused { message: "only a change can follow crash" }
+
+  // The copy wasn't the show that allowed the change.
+  cuts = drills.crash_during(ledger, folder, change) catch Refusal(_) { fail DrillFailed {} }
+  report_drill("crash halfway through the write", cuts.halfway)
+  report_drill("crash after the write", cuts.written)
+}
+
+fn report_drill(title: Str, recovery: Recovery) {
+  print("{title}: {reports.recovery_text(recovery)}\n")
+  if recovery.outcome is :different { fail DrillFailed {} }
 }
 
 // Returns none if the words asked for help, after printing it.

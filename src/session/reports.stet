@@ -2,6 +2,7 @@
 // as its exact bits.
 import unicode
 import grade/cdl { Cdl, Rgb }
+import ledger/drills { Recovery }
 import ledger/show { Change, Origin, Refusal, Shot, Show, Touch }
 import ./commands { Style }
 
@@ -96,6 +97,16 @@ pub fn receipt(show: Show, change: Change) -> Text {
       "ripple {show.ripples.size} touched {count}\n"
     }
   }
+}
+
+pub fn recovery_text(recovery: Recovery) -> Text {
+  verdict = match recovery.outcome {
+    :without_change => "replayed to the current grades, bit for bit"
+    :with_change => "replayed to the changed grades, bit for bit"
+    :different => "REPLAYED TO OTHER GRADES"
+  }
+
+  "{verdict} ({recovery.digest})"
 }
 
 pub fn refusal_text(show: Show, refusal: Refusal) -> Text {
