@@ -1,7 +1,7 @@
 // These tests run the real main on a simulated machine.
 import server/scenarios {
-  CommandResult, becomes_true, check_all_or_nothing, check_concurrent, power_loss, run_command,
-  set_disk_fault, start_command,
+  CommandResult, becomes_true, check_all_or_nothing, check_concurrent, power_loss, read_file_bytes,
+  remove_file, write_file, run_command, set_disk_fault, start_command,
 }
 
 // Runs a command on the show in the folder "film", and returns what it printed.
@@ -309,5 +309,23 @@ test "a simulated crash replays to the same digest, and leaves the show alone" w
     ]
     expect run_command("film session", input: "crash list")
       == CommandResult { exit_code: 1, stderr: "grades: line 1: only a change can follow crash\n" }
+  })
+}
+
+test "a damaged log is reported, and isn't taken for a shorter show or for none" with scenarios {
+  is_lost = each(false, true)
+  with_show(() => {
+    if is_lost {
+      remove_file("film/grades.0")
+    } else {
+      var log = read_file_bytes("film/grades.0") else panic("the show has no log")
+      log[40] ^= 1
+      write_file("film/grades.0", log)
+    }
+
+    for command in ["list", "add d", "init", "session"] {
+      result = run_command("film {command}")
+      expect result.exit_code == 3 and result.stdout == ""
+    }
   })
 }

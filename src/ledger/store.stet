@@ -27,7 +27,7 @@ pub fn create(folder: Path, bounds: Bounds) {
 
 pub fn open(folder: Path) -> Ledger {
   // Opening a log would create one, and a mistyped folder shouldn't get that.
-  if not log_files.any(name => io.exists("{folder}/{name}")) { fail OpenError.no_show }
+  if not has_log(folder) { fail OpenError.no_show }
 
   var replayed: Show? = none
   log = wal.open_blocking(folder, log_name, record => records.replay(edit replayed, record))
@@ -38,7 +38,7 @@ pub fn open(folder: Path) -> Ledger {
 pub fn read(folder: Path) -> Show {
   var replayed: Show? = none
   wal.read(folder, log_name, record => records.replay(edit replayed, record)) catch e {
-    if e.cause is :missing { fail OpenError.no_show }
+    if e.cause is :missing and not has_log(folder) { fail OpenError.no_show }
     fail e
   }
 
@@ -49,6 +49,11 @@ pub fn read(folder: Path) -> Show {
   }
 
   replayed else fail OpenError.no_show
+}
+
+// A `create` that was interrupted may leave an empty file, which isn't part of a show.
+fn has_log(folder: Path) -> Bool {
+  log_files.any(name => io.stat("{folder}/{name}") is some(file) and file.size > 0)
 }
 
 // Makes a change, and returns once it's safe on the disk.
