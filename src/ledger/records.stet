@@ -31,3 +31,15 @@ pub fn replay(edit replayed: Show?, encoded: [u8]) -> Bool {
 pub proof fn reads_back(record: Record) {
   claim bytes.try_decode<Record>(bytes.encode(record)) is some(read) and identical(read, record)
 }
+
+// Replaying a change's record gives exactly the show that making the change gave. Nothing calls
+// this, and it's a function only because a claim can't edit a show.
+pub fn replays_alike(show: Show, change: Change) -> ProofOnly<Bool> {
+  claim result
+
+  var live = copy show, replayed: Show? = show
+  live.apply(change) catch _ { return proof_only(true) }  // A refused change isn't logged.
+  proof reads_back(:change(change))
+  was_replayed = replay(edit replayed, bytes.encode(Record.change(change)))
+  proof_only(was_replayed and replayed is some(again) and identical(again, live))
+}
