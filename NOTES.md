@@ -18,3 +18,23 @@
 4. A revert gives me exactly the grade that the version had.
 5. No change alters or removes an earlier version, and a refused change alters nothing.
 6. No version of any shot has its power or saturation outside the show's bounds.
+
+## Other rules
+- A shot starts at version 1, with a slope, power and saturation of 1 and an offset of 0. So declared
+  bounds have to include 1.
+- Versions are numbered for each shot, and ripples for the whole show. Every accepted change adds a
+  version, even if no value moves.
+- Slope and offset have no bounds, but have to stay finite.
+- Values are 64-bit floats, and are printed with the fewest digits that read back exactly. Sums
+  round, so one that should land on a bound can pass it and be refused. `set` reaches a bound exactly.
+- A shot's name is one printable word that doesn't start with a dash. Names are compared by their
+  bytes.
+- One run at a time can change a show, and a second is turned away. Questions are answered while a
+  session is open, and may include a change that's still being saved. If the disk then refuses that
+  change, it's taken back.
+- A session skips blank lines and those that start with `#`. It reports a refused or malformed line,
+  carries on, and exits with 1. It stops at once for anything that exits with 3.
+- A log that has lost its end, or whose last record is damaged, looks like one that a crash cut
+  short, and opens without those changes. Compare digests after copying a show. Damage anywhere else
+  is reported, and the show doesn't open.
+- A show's files, grades.0 and grades.1, start out readable only by their owner.
