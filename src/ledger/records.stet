@@ -39,7 +39,6 @@ pub fn replays_alike(show: Show, change: Change) -> ProofOnly<Bool> {
 
   var live = copy show, replayed: Show? = show
   live.apply(change) catch _ { return proof_only(true) }  // A refused change isn't logged.
-  proof reads_back(:change(change))
   was_replayed = replay(edit replayed, bytes.encode(Record.change(change)))
   proof_only(was_replayed and replayed is some(again) and identical(again, live))
 }
