@@ -3,26 +3,7 @@ import server/scenarios {
   CommandResult, becomes_true, check_all_or_nothing, check_concurrent, power_loss, read_file_bytes,
   remove_file, write_file, run_command, set_disk_fault, start_command,
 }
-
-// Runs a command on the show in the folder "film", and returns what it printed.
-fn output(command: Str) -> Text {
-  result = run_command("film {command}")
-  expect result.exit_code == 0
-  result.stdout
-}
-
-fn expect_refusal(command: Str, message: Str) {
-  expect run_command("film {command}")
-    == CommandResult { exit_code: 1, stderr: "grades: {message}\n" }
-}
-
-// Runs a test on a show that has the shots a, b and c.
-fn with_show(scene: fn()) {
-  scenarios.run(main, autostart: false, () => {
-    for command in ["init", "add a", "add b", "add c"] { _ = output(command) }
-    scene()
-  })
-}
+import ./helpers { expect_refusal, output, with_show }
 
 test "a shot is set, adjusted, rippled and reverted" with scenarios {
   with_show(() => {

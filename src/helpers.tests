@@ -1,0 +1,23 @@
+// What the tests of the whole program share.
+import server/scenarios { CommandResult, run_command }
+import ./main
+
+// Runs a command on the show in the folder "film", and returns what it printed.
+pub fn output(command: Str) -> Text {
+  result = run_command("film {command}")
+  expect result.exit_code == 0
+  result.stdout
+}
+
+pub fn expect_refusal(command: Str, message: Str) {
+  expect run_command("film {command}")
+    == CommandResult { exit_code: 1, stderr: "grades: {message}\n" }
+}
+
+// Runs a test on a show that has the shots a, b and c.
+pub fn with_show(scene: fn()) {
+  scenarios.run(main.main, autostart: false, () => {
+    for command in ["init", "add a", "add b", "add c"] { _ = output(command) }
+    scene()
+  })
+}

@@ -1,0 +1,82 @@
+// Opens logs that the first release wrote. If one of these tests fails, then shows that people
+// already have would change (test/kept/README.md).
+import server/scenarios { power_loss, run_command, write_file }
+import ./helpers { expect_refusal, output }
+import ./main
+
+const closed_files = embed "../test/kept/closed/"
+const crashed_files = embed "../test/kept/crashed/"
+const changes: [u8] = embed "../test/kept/changes.txt"
+const bits: [u8] = embed "../test/kept/bits.txt"
+
+table Kept | digest: Str {
+  closed   | "4dc04f76b0350de3972ea1f86a98182010b70b8a52b0f60c8c4f3542c2301fcc\n"
+  crashed  | "cc130735710f5aabc5dfc009b3bde0f908fc1b5f4b614f30ef103087af54bf3a\n"
+}
+
+// Runs a test with a kept show in the folder "film".
+fn with_kept(kept: Kept, scene: fn()) {
+  scenarios.run(main.main, autostart: false, () => {
+    files = if kept is :closed { closed_files } else { crashed_files }
+    for (name, contents) in files { write_file("film/{name}", contents) }
+    scene()
+  })
+}
+
+test "a kept show has the bits, the history and the ripples that it always had" with scenarios {
+  with_kept(:closed, () => {
+    histories = ["a", "b", "café", "d"].map(shot => output("history {shot} --bits"))
+    expect histories.join("") == bits.utf8_lossy()
+    expect [1, 2, 3].map(number => output("touched {number}")).join("") == """
+      ripple 1 added slope 0.1,0.2,0.3 offset 0,1e-310,-0.7 power 0.01,0.02,0.03 saturation 0.1
+      a v4 -> v5
+      b v2 -> v3
+      café v1 -> v2
+      ripple 2 added slope 0,0,0 offset 0.1,0.2,0.3 power 0,0,0 saturation -0.5
+      b v3 -> v4
+      café v2 -> v3
+      d v1 -> v2
+      ripple 3 added slope 0,0,0 offset 0,0,0 power 0,0,0 saturation 0
+      a v6 -> v7
+
+      """
+  })
+}
+
+test "a kept show has the same digest for a reader and for a session" with scenarios {
+  kept = each(Kept.all)
+  with_kept(kept, () => {
+    expect output("digest") == kept.digest
+    expect run_command("film session", input: "digest").stdout == kept.digest
+    power_loss()
+    expect output("digest") == kept.digest
+  })
+}
+
+test "a kept show takes new changes, within the bounds that it declared" with scenarios {
+  with_kept(each(Kept.all), () => {
+    before = output("history a --bits")
+    added = output("revert a 2")
+    expect added
+      == "a v9 slope 1.1,-2.5,1e+300 offset -0,5e-324,0.1 power 0.25,3,1.3 saturation 2\n"
+    power_loss()
+    expect output("show a") == added and output("history a --bits").starts_with(before)
+
+    expect_refusal(
+      "set a --power 3.5",
+      "a would have a power outside 0.25 to 3, so nothing was changed",
+    )
+    expect_refusal(
+      "set a --saturation 0.4",
+      "a would have a saturation outside 0.5 to 2, so nothing was changed",
+    )
+  })
+}
+
+test "the commands that made a kept show still give its bits" with scenarios {
+  scenarios.run(main.main, autostart: false, () => {
+    _ = output("init --power 0.25,3 --saturation 0.5,2")
+    expect run_command("film session", input: changes).exit_code == 0
+    expect output("digest") == Kept.closed.digest
+  })
+}
