@@ -1,6 +1,6 @@
 // Opens logs that the first release wrote. If one of these tests fails, then shows that people
 // already have would change (test/kept/README.md).
-import server/scenarios { power_loss, run_command, write_file }
+import server/scenarios { power_loss, read_file_bytes, run_command, write_file }
 import ./helpers { expect_refusal, output }
 import ./main
 
@@ -78,5 +78,46 @@ test "the commands that made a kept show still give its bits" with scenarios {
     _ = output("init --power 0.25,3 --saturation 0.5,2")
     expect run_command("film session", input: changes).exit_code == 0
     expect output("digest") == Kept.closed.digest
+  })
+}
+
+// In the closed show's grades.0, where its bounds end, and then where each change does.
+const record_ends: List<Int> = [
+  85, 109, 134, 163, 186, 330, 474, 618, 762, 913, 1065, 1091, 1242, 1268,
+]
+
+// Returns the closed show's digest before its first change, and after each.
+fn digests_so_far() -> List<Text> {
+  _ = run_command("twin init --power 0.25,3 --saturation 0.5,2")
+  script = changes.utf8_lossy().lines().filter(line => not line.starts_with("#"))
+  printed = run_command("twin session", input: "digest\n{script.join("\ndigest\n")}\ndigest").stdout
+  printed.lines().filter(line => not line.contains(" ")).map(line => "{line}\n")
+}
+
+fn closed_log() -> List<u8> {
+  read_file_bytes("film/grades.0") else panic("the show has no log")
+}
+
+test "a log that's cut short anywhere has exactly the changes that are whole" with scenarios {
+  with_kept(:closed, () => {
+    (log, digests) = (closed_log(), digests_so_far())
+    for size in record_ends[0]..1300 {
+      write_file("film/grades.0", log[..size])
+      expect output("digest") == digests[record_ends.count(end => end <= size) - 1]
+    }
+  })
+}
+
+test "a flipped bit in any byte of a record is reported, and never gives other grades"
+    with scenarios {
+  with_kept(:closed, () => {
+    log = closed_log()
+    for at in 0..record_ends[record_ends.size - 1] {
+      var damaged = copy log
+      damaged[at] ^= 1 << u8(at % 8)
+      write_file("film/grades.0", damaged)
+      result = run_command("film digest")
+      expect result.exit_code == 3 and result.stdout == ""
+    }
   })
 }
