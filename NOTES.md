@@ -32,6 +32,8 @@
 - One run at a time can change a show, and a second is turned away. Questions are answered while a
   session is open, and may include a change that's still being saved. If the disk then refuses that
   change, it's taken back.
+- A session reads a line as the command line reads the same words, with no quoting. In both, giving
+  an option two values is malformed.
 - A session skips blank lines and those that start with `#`. It reports a refused or malformed line,
   carries on, and exits with 1. It stops at once for anything that exits with 3.
 - A log that has lost its end, or whose last record is damaged, looks like one that a crash cut

@@ -2,6 +2,7 @@
 pub module
 
 import cli
+import system
 import grade/bounds { Bounds, Range }
 import grade/cdl { Cdl, Rgb }
 
@@ -29,6 +30,44 @@ pub fn Command.writes(self) -> Bool {
     :show(_, _, _) | :list(_) | :history(_, _) | :compare(_, _, _, _) | :touched(_) | :digest =>
       false
   }
+}
+
+// Reads the words of a session's line, as main reads those that follow SHOW.
+pub fn parse(words: [Str]) -> Command {
+  // `cli.parse` can't be asked to reject a repeated option, and would use its last value.
+  if find_repeat(words) is some(at) and not stops_reading(words[..at]) {
+    fail cli.invalid("grades", "{system.unquoted_line(option_name(words[at]))} was given twice")
+  }
+
+  cli.parse<Command>("grades", words)
+}
+
+// The options that take no value, and so can be repeated.
+const flags: List<Text> = ["--bits"]
+
+// Returns the position of the first word that gives an option a second value.
+fn find_repeat(words: [Str]) -> Int? {
+  var given = List<Text>()
+  for at, word in words {
+    if word == "--" { break }
+    name = option_name(word)
+    if not name.starts_with("--") or flags.has(name) { continue }
+    if given.has(name) { return at }
+    given.push(name)
+  }
+
+  none
+}
+
+fn option_name(word: Str) -> Str { word.cut('=').0 }
+
+// Returns true if it doesn't matter what follows these words.
+fn stops_reading(words: [Str]) -> Bool {
+  _ = cli.parse<Command>("grades", words) catch e {
+    return e.reason is :help | :unknown_command | :unknown_option
+  }
+
+  false
 }
 
 // A name has to read back as one word of a session's line, and not as an option.

@@ -1,7 +1,6 @@
 // Runs commands against a show's folder, and reports how they went.
 pub module
 
-import cli
 import error
 import io
 import system
@@ -92,7 +91,7 @@ fn report_drill(title: Str, recovery: Recovery) {
 
 // Returns none if the words asked for help, after printing it.
 fn parse(words: [Str]) -> Command? {
-  cli.parse<Command>("grades", words) catch e {
+  commands.parse(words) catch e {
     if e.reason is not :help { fail Refused { message: "{e}" } }
     for line in e.help { print("{line}\n") }
     none
