@@ -31,7 +31,7 @@
   bytes.
 - One run at a time can change a show, and a second is turned away. Questions are answered while a
   session is open, and may include a change that's still being saved. If the disk then refuses that
-  change, it's taken back.
+  change, it's taken back. A question is turned away only if writers spoil ten reads in a row.
 - A session reads a line as the command line reads the same words, with no quoting. In both, giving
   an option two values is malformed.
 - A session skips blank lines and those that start with `#`. It reports a refused or malformed line,

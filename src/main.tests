@@ -166,6 +166,20 @@ test "two commands at once act as if one ran after the other" with scenarios {
   ]))
 }
 
+test "a question isn't turned away by a change, even one that repairs the log" with scenarios {
+  is_torn = each(false, true)
+  with_show(() => {
+    if is_torn {
+      var log = read_file_bytes("film/grades.0") else panic("the show has no log")
+      log[(log.find_last('\n') else panic("the log has no record")) + 1] = '7'
+      write_file("film/grades.0", log)
+    }
+
+    check_concurrent("film list", "film ripple a c --slope 0.1", reads: whole_show)
+    check_concurrent("film ripple a b --slope 0.1", "film list", reads: whole_show)
+  })
+}
+
 test "whatever fails, a change is made completely or not at all" with scenarios {
   sample = each(Sample.add, Sample.set, Sample.adjust, Sample.ripple, Sample.revert)
   with_show(() => check_all_or_nothing(sample.command, reads: whole_show, ignored_files: [

@@ -9,6 +9,7 @@ import os
 import random
 import struct
 import subprocess
+from concurrent.futures import ThreadPoolExecutor
 
 SHOTS = 2000
 KILLS = 12
@@ -78,11 +79,29 @@ def kill_a_session():
     assert found == digest(), f"wrong grades after {confirmed} confirmed changes"
 
 
+def ask_beside_changes():
+    """Questions that overlap other runs' changes are all answered, each from a whole show."""
+    changes = [random_change() for _ in range(60)]
+    with ThreadPoolExecutor() as pool:
+        writer = pool.submit(lambda: [run(*command.split()) for command, _ in changes])
+        answers = set()
+        while not writer.done():
+            answers.add(run("digest").strip())
+        writer.result()
+
+    answers.discard(digest())
+    for _, apply in changes:
+        apply()
+        answers.discard(digest())
+    assert not answers, "a question was answered with grades that the show never had"
+
+
 run("init")
 run("session", lines=[f"add sh{at}" for at in range(SHOTS)])
 shots.extend([NEUTRAL] for _ in range(SHOTS))
 for _ in range(KILLS):
     kill_a_session()
+ask_beside_changes()
 
 # The decimals that it prints read back as the exact bits.
 for line, versions in zip(run("list").splitlines(), shots, strict=True):

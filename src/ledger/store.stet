@@ -2,6 +2,7 @@
 // replays all of it.
 pub module
 
+import backoff
 import bytes
 import io
 import grade/bounds { Bounds }
@@ -36,8 +37,13 @@ pub fn open(folder: Path) -> Ledger {
 
 // Replays a show without locking or changing it, so this works while a session has it open.
 pub fn read(folder: Path) -> Show {
-  var replayed: Show? = none
-  wal.read(folder, log_name, record => records.replay(edit replayed, record)) catch e {
+  // A writer that opens the log can spoil a read that's under way.
+  replayed = backoff.retry(
+    () => read_once(folder),
+    should_retry: e => e.cause is :busy,
+    max_attempts: 10,
+    first_delay: 5ms,
+  ) catch e {
     if e.cause is :missing and not has_log(folder) { fail OpenError.no_show }
     fail e
   }
@@ -49,6 +55,12 @@ pub fn read(folder: Path) -> Show {
   }
 
   replayed else fail OpenError.no_show
+}
+
+fn read_once(folder: Path) -> Show? {
+  var replayed: Show? = none
+  wal.read(folder, log_name, record => records.replay(edit replayed, record))
+  replayed
 }
 
 // A `create` that was interrupted may leave an empty file, which isn't part of a show.

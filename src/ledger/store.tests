@@ -44,3 +44,10 @@ test "a change that the disk refuses isn't made" {
   expect ledger.record(:add("a")) fails
   expect ledger.show.shots.is_empty() and read("show").shots.is_empty()
 }
+
+// A writer trims the log as it opens it, so a reader can find that the file ends early.
+test "a reader starts again if a writer gets in its way" {
+  before = grade_a_show()
+  for _ in 0..each(1, 3) { Disk.read_at.answer_next(:ok(0)) }
+  expect all_bits(read("show")) == all_bits(before)
+}
