@@ -307,6 +307,40 @@ test "a simulated crash replays to the same digest, and leaves the show alone" w
   })
 }
 
+// The session has a shot d, but its log is swapped for a copy that doesn't.
+test "a simulated crash that gives other grades stops the session" with scenarios {
+  (line, title) = each(
+    ("crash", "crash"),
+    ("crash adjust a --slope 1", "crash halfway through the write"),
+    ("crash adjust d --slope 1", ""),  // The copy can't take this change at all.
+  )
+
+  with_show(() => {
+    (older, digest) = (read_file_bytes("film/grades.0") else panic("no log"), output("digest"))
+    session = start_command("film session")
+    session.type_text("add d\n")
+    expect becomes_true(1s, () => session.stdout().lines().size == 1)
+    write_file("film/grades.0", older)
+    session.type_text("{line}\nlist\n")
+
+    expect session.wait_for_exit(1m) == 3
+    expect session.stderr() == "grades: the log doesn't replay to this session's grades\n"
+    verdict = "{title}: REPLAYED TO OTHER GRADES ({digest.trim()})"
+    expect session.stdout().lines()[1..].join("\n") == if title == "" { "" } else { verdict }
+  })
+}
+
+test "a session stops when its output is lost, and says that the change was made" with scenarios {
+  with_show(() => {
+    session = start_command("film session")
+    session.close_output()
+    session.type_text("add d\nadd e\n")
+    expect session.wait_for_exit(1m) == 3
+    expect session.stderr().starts_with("grades: the command was done, but its output was lost")
+    expect output("list").lines().size == 4
+  })
+}
+
 test "a damaged log is reported, and isn't taken for a shorter show or for none" with scenarios {
   is_lost = each(false, true)
   with_show(() => {
