@@ -73,6 +73,26 @@ test "the history can be listed, compared and traced to its ripples" with scenar
   })
 }
 
+test "each ripple is reported with its own change" with scenarios {
+  with_show(() => {
+    _ = output("ripple a b --slope 0.5")
+    expect output("ripple b b --power 0,0.25,0") == "ripple 2 touched 1 shot\n"
+    expect output("touched 2").lines()
+      == ["ripple 2 added slope 0,0,0 offset 0,0,0 power 0,0.25,0 saturation 0", "b v2 -> v3"]
+  })
+}
+
+test "a comparison stars a difference in the last bit, or in the sign of a zero" with scenarios {
+  with_show(() => {
+    _ = output("set a --offset 0,-0,0 --saturation 1.0000000000000002")
+    starred = output("compare a 1 2").lines().filter(line => line.ends_with("*")).join("\n")
+    expect starred == """
+      offset green  0   -0                  *
+      saturation    1   1.0000000000000002  *
+      """
+  })
+}
+
 test "the digest notices the last bit of an old version" with scenarios {
   scenarios.run(main, autostart: false, () => {
     digests = [("one", "1.1"), ("two", "1.1"), ("three", "1.1000000000000003")].map(
@@ -103,6 +123,11 @@ test "a refusal says why" with scenarios {
       "set b --power 1,1,0",
       "b would have a power outside 0.1 to 4, so nothing was changed",
     )
+    _ = output("set c --offset 1e308")
+    expect_refusal(
+      "ripple a c --offset 1e308",
+      "c would have a value that's too large to store, so nothing was changed",
+    )
     expect run_command("other add a") == CommandResult {
       exit_code: 1,
       stderr: "grades: there's no show there. Start one with init\n",
@@ -126,6 +151,25 @@ test "a show keeps the bounds that it declared" with scenarios {
   })
 }
 
+test "a bound that isn't declared is the usual one" with scenarios {
+  (options, power, saturation) = each(
+    ("", "0.1 to 4", "0 to 4"),
+    ("--power 0.5,2", "0.5 to 2", "0 to 4"),
+    ("--saturation 0.5,2", "0.1 to 4", "0.5 to 2"),
+  )
+
+  scenarios.run(main, autostart: false, () => {
+    _ = output("init {options}")
+    _ = output("add a")
+    for (name, limits) in [("power", power), ("saturation", saturation)] {
+      expect_refusal(
+        "set a --{name} 9",
+        "a would have a {name} outside {limits}, so nothing was changed",
+      )
+    }
+  })
+}
+
 test "a malformed command exits with 2" with scenarios {
   with_show(() => {
     for command in [
@@ -136,6 +180,11 @@ test "a malformed command exits with 2" with scenarios {
       "set a --saturation nan",
       "set a --slope 1 --slope 2",
       "init --power 2,3",
+      "init --power 0,0.5",
+      "init --power 1",
+      "init --saturation 0,2,3",
+      "add ''",
+      "add 'a b'",
       "add -- -a",
       "add a\u{7}b",
       "polish a",
