@@ -6,6 +6,7 @@ import ./main
 type ShotNumber = Int where 0 <= it <= 3  // The show has three shots, so 3 is unknown.
 type VersionNumber = Int where 0 <= it <= 4
 type Tenths = Int where -12 <= it <= 25
+type Amount = tenths(Tenths) | negative_zero
 
 // A control's values start at this index among the ten.
 table Control | start: Int | count: Int {
@@ -15,7 +16,7 @@ table Control | start: Int | count: Int {
   saturation  | 9          | 1
 }
 
-data Amounts { control: Control, tenths: [Tenths; 3] }
+data Amounts { control: Control, channels: [Amount; 3] }
 
 type Edit =
   | set(ShotNumber, Amounts)
@@ -23,13 +24,41 @@ type Edit =
   | ripple(ShotNumber, ShotNumber, Amounts)
   | revert(ShotNumber, VersionNumber)
 
-// Each shot's versions, each with its ten values.
-type Model = List<List<[F64; 10]>>
+// What `init` is given, and the bounds that the show then has.
+table Declared | options: Str                        | power: (F64, F64) | saturation: (F64, F64) {
+  neither      | ""                                  | (0.1, 4.0)        | (0.0, 4.0)
+  only_power   | "--power 0.5,2"                     | (0.5, 2.0)        | (0.0, 4.0)
+  only_color   | "--saturation 0.5,2"                | (0.1, 4.0)        | (0.5, 2.0)
+  both         | "--power 0,2.5 --saturation -1,1.5" | (0.0, 2.5)        | (-1.0, 1.5)
+}
 
-fn Amounts.at(self, channel: Int) -> F64 { F64(@tenths[channel]) / 10 }
+type Grade = [F64; 10]
+data Version { grade: Grade, origin: Text }
+
+data Model {
+  declared: Declared,
+  shots: List<List<Version>>,
+  ripples: List<Text> = [],  // What `touched` should print for each.
+}
+
+fn Amounts.at(self, channel: Int) -> F64 {
+  if @channels[channel] is :tenths(count) { F64(count) / 10 } else { -0.0 }
+}
 
 fn Amounts.option(self) -> Text {
-  "--{@control.name} {List.filled_by(@control.count, channel => "{@at(channel)}").join(",")}"
+  values = List.filled_by(@control.count, channel => spell(@at(channel), in_bits: false))
+  "--{@control.name} {values.join(",")}"
+}
+
+// Returns the grade with these amounts added to its values, or put in their place.
+fn Amounts.onto(self, grade: Grade, is_relative: Bool) -> Grade {
+  var next = grade
+  for channel in 0..@control.count {
+    edit value = next[@control.start + channel]
+    if not is_relative { value = @at(channel) } else if @at(channel) != 0 { value += @at(channel) }
+  }
+
+  next
 }
 
 fn Edit.command(self) -> Text {
@@ -44,49 +73,117 @@ fn Edit.command(self) -> Text {
 // Returns none if the edit should be refused.
 fn edited(model: Model, step: Edit) -> Model? {
   match step {
-    :set(shot, amounts) => graded(model, shot, shot, amounts, is_relative: false)
-    :adjust(shot, amounts) => graded(model, shot, shot, amounts, is_relative: true)
-    :ripple(first, last, amounts) => graded(model, first, last, amounts, is_relative: true)
+    :set(shot, amounts) => graded(model, shot, shot, amounts, "set")
+    :adjust(shot, amounts) => graded(model, shot, shot, amounts, "adjusted")
+    :ripple(first, last, amounts) => {
+      title = "ripple {model.ripples.size + 1}"
+      var next = try graded(model, first, last, amounts, title)
+      delta = amounts.onto([0.0; 10], is_relative: false)
+      var report = "{title} added {describe(delta, in_bits: false)}\n"
+      for shot in first..=last {
+        report.add("s{shot} v{model.shots[shot].size} -> v{next.shots[shot].size}\n")
+      }
+
+      next.ripples.push(report)
+      next
+    }
     :revert(shot, version) => {
       var next = model
-      grade = try (try model.get(shot)).get(version - 1)
-      next[shot].push(grade)
+      grade = (try (try model.shots.get(shot)).get(version - 1)).grade
+      next.shots[shot].push(Version { grade, origin: "reverted to v{version}" })
       next
     }
   }
 }
 
-fn graded(model: Model, first: Int, last: Int, amounts: Amounts, is_relative: Bool) -> Model? {
-  if first > last or last >= model.size { return none }
+fn graded(model: Model, first: Int, last: Int, amounts: Amounts, origin: Str) -> Model? {
+  if first > last or last >= model.shots.size { return none }
 
   var next = model
+  (power, saturation) = (model.declared.power, model.declared.saturation)
   for shot in first..=last {
-    var grade = try model[shot].last()
-    for channel in 0..amounts.control.count {
-      edit value = grade[amounts.control.start + channel]
-      value = if is_relative { value + amounts.at(channel) } else { amounts.at(channel) }
-    }
-
-    if not (grade[6..9].all(power => 0.1 <= power <= 4) and 0 <= grade[9] <= 4) { return none }
-    next[shot].push(grade)
+    grade = amounts.onto((try model.shots[shot].last()).grade, is_relative: origin != "set")
+    if not grade[6..9].all(value => power.0 <= value <= power.1) { return none }
+    if not (saturation.0 <= grade[9] <= saturation.1) { return none }
+    next.shots[shot].push(Version { grade, origin })
   }
 
   next
 }
 
-// Returns the bits of each version, as the program prints them.
-fn printed_bits(shot: Int) -> List<List<Text>> {
-  run_command("film history s{shot} --bits").stdout.lines().map(line => {
-    line.replace(",", " ").words().filter(word => word.size == 16).map(word => "{word}")
-  })
+fn spell(value: F64, in_bits: Bool) -> Text {
+  if in_bits { return value.bits().hex(16) }
+  if value.bits() >> 63 == 1 { "-{value.abs()}" } else { "{value}" }
 }
 
-test "every version matches a plain model" (first: List<Edit>, second: List<Edit>) with scenarios {
+fn describe(grade: Grade, in_bits: Bool) -> Text {
+  Control.all
+    .map(control => {
+      values = grade[control.start..control.start + control.count]
+      "{control.name} {values.map(value => spell(value, in_bits)).join(",")}"
+    })
+    .join(" ")
+}
+
+// Returns each question that can be asked about the shots, with its answer. Comparisons are only
+// made with a shot's latest version.
+fn Model.answers(self, in_bits: Bool) -> List<(Text, Text)> {
+  var answers = List<(Text, Text)>(), listing = ""
+  for shot, versions in @shots {
+    var history = ""
+    (count, latest) = (versions.size, versions[versions.size - 1].grade)
+    for index, version in versions {
+      line = "v{index + 1} {describe(version.grade, in_bits)}"
+      history.add("{line} ({version.origin})\n")
+      table_text = "s{shot} v{index + 1} v{count}\n{rows(version.grade, latest, in_bits)}"
+      answers.push(("show s{shot} {index + 1}", "s{shot} {line}\n"))
+      answers.push(("compare s{shot} {index + 1} {count}", table_text))
+    }
+
+    now = "s{shot} v{count} {describe(latest, in_bits)}\n"
+    listing.add(now)
+    answers.push(("show s{shot}", now))
+    answers.push(("history s{shot}", history))
+  }
+
+  answers.push(("list", listing))
+  answers
+}
+
+fn rows(left: Grade, right: Grade, in_bits: Bool) -> Text {
+  var text = ""
+  for control in Control.all {
+    for channel in 0..control.count {
+      (a, b) = (left[control.start + channel], right[control.start + channel])
+      color = if control.count == 1 { "" } else { ["red", "green", "blue"][channel] }
+      star = if spell(a, in_bits: true) == spell(b, in_bits: true) { "" } else { "*" }
+      text.add("{control.name} {color} {spell(a, in_bits)} {spell(b, in_bits)} {star}\n")
+    }
+  }
+
+  text
+}
+
+// Leaves out the spaces that line up columns.
+fn unpadded(text: Str) -> List<Text> { text.lines().map(line => line.words().list().join(" ")) }
+
+fn expect_answers(answers: [(Text, Text)], option: Str = "") {
+  questions = answers.map(answer => "{answer.0} {option}\n").join("")
+  result = run_command("film session", input: questions)
+  expect unpadded(result.stdout) == unpadded(answers.map(answer => answer.1).join(""))
+}
+
+test "every version, and every answer, matches a plain model" (
+  declared: Declared,
+  first: List<Edit>,
+  second: List<Edit>,
+) with scenarios {
   set_time_limit(120s)
   scenarios.run(main.main, autostart: false, () => {
-    _ = run_command("film init")
+    _ = run_command("film init {declared.options}")
     _ = run_command("film session", input: "add s0\nadd s1\nadd s2")
-    var model: Model = List.filled(3, [[1.0, 1.0, 1.0, 0.0, 0.0, 0.0, 1.0, 1.0, 1.0, 1.0]])
+    added = Version { grade: [1.0, 1.0, 1.0, 0.0, 0.0, 0.0, 1.0, 1.0, 1.0, 1.0], origin: "added" }
+    var model = Model { declared, shots: List.filled(3, [added]) }
     for steps in [first, second] {
       var accepted = 0
       for step in steps {
@@ -100,8 +197,18 @@ test "every version matches a plain model" (first: List<Edit>, second: List<Edit
       power_loss()
     }
 
-    for shot, versions in model {
-      expect printed_bits(shot) == versions.map(grade => grade.map(value => value.bits().hex(16)))
+    // These are runs of their own, which read the log without opening it for changes.
+    for (question, answer) in model.answers(in_bits: true) {
+      if question.starts_with("history") {
+        expect run_command("film {question} --bits").stdout == answer
+      }
     }
+
+    for index, report in model.ripples {
+      expect run_command("film touched {index + 1}").stdout == report
+    }
+
+    expect_answers(model.answers(in_bits: false))
+    expect_answers(model.answers(in_bits: true), "--bits")
   })
 }
