@@ -34,6 +34,12 @@ pub fn Cdl.values(self) -> [F64; 10] {
   ]
 }
 
+// The list leaves nothing out. The digest, comparisons and the claims about grades all rely on
+// that.
+pub proof fn values_tell_grades_apart(a: Cdl, b: Cdl) {
+  claim identical(a.values(), b.values()) == identical(a, b)
+}
+
 // Returns the values' exact bit patterns. Compare grades by these, since `==` takes -0 for 0.
 pub fn Cdl.bits(self) -> List<u64> { @values().map(value => value.bits()) }
 

@@ -199,7 +199,7 @@ pub spec fn is_allowed(show: Show, change: Change) -> Bool {
   }
 }
 
-spec fn latest(shot: Shot) -> Cdl { shot.versions[shot.versions.size - 1].grade }
+pub spec fn latest(shot: Shot) -> Cdl { shot.versions[shot.versions.size - 1].grade }
 
 spec fn was_rippled(shot: Shot, number: Int) -> Bool {
   any version in shot.versions { version.origin is :rippled(made_by) and made_by == number }

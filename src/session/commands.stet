@@ -90,10 +90,17 @@ pub Declaration is cli.Cli {
 }
 
 pub fn Declaration.bounds(self) -> Bounds {
+  claim identical(result.power, declared_or(@power, Range { low: 0.1, high: 4 }))
+  claim identical(result.saturation, declared_or(@saturation, Range { low: 0, high: 4 }))
+
   Bounds {
     power: @power?.range else bounds.usual.power,
     saturation: @saturation?.range else bounds.usual.saturation,
   }
+}
+
+spec fn declared_or(limits: Limits?, usual: Range) -> Range {
+  if limits is some(declared) { declared.range } else { usual }
 }
 
 pub data Controls {

@@ -1,8 +1,8 @@
 // Works out what a command means for a show, without changing the show or touching a file.
-import grade/cdl { no_change }
+import grade/cdl { Cdl, Rgb, no_change }
 import ledger/digest
-import ledger/show { Change, Refusal, Ripple, Show }
-import ./commands { Command }
+import ledger/show { Change, Refusal, Ripple, Show, is_allowed, latest }
+import ./commands { Channels, Command, Controls }
 import ./reports
 
 pub type Step = record(Change) | print(Text)
@@ -11,6 +11,21 @@ pub type Step = record(Change) | print(Text)
 pub data Refused { message: Text }
 
 pub fn step_for(show: Show, command: Command) -> Step {
+  // It's the change that was asked for, and one that the show allows is never refused.
+  claim if succeeds and result is :record(change) {
+    asks_for(command, show, change) and is_allowed(show, change)
+  }
+
+  claim every change: Change {
+    if asks_for(command, show, change) {
+      succeeds == is_allowed(show, change)
+        and if succeeds { result is :record(made) and identical(made, change) }
+    }
+  }
+
+  // A question is answered without the lock, so it mustn't lead to a change.
+  claim if succeeds { (result is :record(_)) == command.writes() }
+
   match command {
     :init(_) => fail Refused { message: "the show already exists" }
     :session => fail Refused { message: "this is already a session" }
@@ -62,4 +77,49 @@ fn check_version(show: Show, at: Size, version: Int) {
 
 fn refused(show: Show, reason: Refusal) -> Refused {
   Refused { message: reports.refusal_text(show, reason) }
+}
+
+// The rest of this file says what commands mean. Only claims use it.
+
+pub spec fn asks_for(command: Command, show: Show, change: Change) -> Bool {
+  match change {
+    :add(name) => command is :add(given) and name == given
+    :set(at, grade) => command is :set(name, controls)
+      and is_named(show, at, name)
+      and takes_values(grade, controls, otherwise: latest(show.shots[at]))
+    :adjust(at, delta) =>
+      command is :adjust(name, controls) and is_named(show, at, name) and is_delta(delta, controls)
+    :revert(at, version) =>
+      command is :revert(name, wanted) and is_named(show, at, name) and version == wanted
+    :ripple(Ripple { first, last, delta }) => command is :ripple(from, to, controls)
+      and is_named(show, first, from)
+      and is_named(show, last, to)
+      and is_delta(delta, controls)
+  }
+}
+
+spec fn is_named(show: Show, at: Size, name: Str) -> Bool {
+  at < show.shots.size and show.shots[at].name == name
+}
+
+// A control that isn't given moves by zero.
+spec fn is_delta(delta: Cdl, controls: Controls) -> Bool {
+  zero = Rgb { red: 0, green: 0, blue: 0 }
+  takes_values(delta, controls, otherwise: Cdl {
+    slope: zero,
+    offset: zero,
+    power: zero,
+    saturation: 0,
+  })
+}
+
+spec fn takes_values(grade: Cdl, controls: Controls, otherwise: Cdl) -> Bool {
+  takes_color(grade.slope, controls.slope, otherwise.slope)
+    and takes_color(grade.offset, controls.offset, otherwise.offset)
+    and takes_color(grade.power, controls.power, otherwise.power)
+    and identical(grade.saturation, controls.saturation else otherwise.saturation)
+}
+
+spec fn takes_color(color: Rgb, given: Channels?, otherwise: Rgb) -> Bool {
+  identical(color, if given is some(channels) { channels.color } else { otherwise })
 }
