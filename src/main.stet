@@ -1,4 +1,6 @@
 import cli
+import ledger/store
+import server/wal
 import session/commands { Command }
 import session/driver
 
@@ -6,6 +8,10 @@ import session/driver
 data Options { show: cli.File, command: Command }
 
 Options is cli.Cli { show as "SHOW", command as "COMMAND" }
+
+// Nothing else adds to the log, and no checkpoint ever replaces its history.
+claim never uses wal.BlockingLog.append except [store.create, store.Ledger.record]
+claim never uses wal.BlockingLog.checkpoint_if_due
 
 fn main() -> u8 {
   options = cli.read<Options>("grades", reject_repeats: true) catch e { return cli.report(e) }

@@ -42,3 +42,22 @@ pub fn replays_alike(show: Show, change: Change) -> ProofOnly<Bool> {
   was_replayed = replay(edit replayed, bytes.encode(Record.change(change)))
   proof_only(was_replayed and replayed is some(again) and identical(again, live))
 }
+
+// So a whole log replays to the show that wrote it, from its bounds on, whichever changes were
+// refused along the way. A log that a crash cut short is the whole log of fewer changes.
+pub fn log_replays_alike(bounds: Bounds, changes: [Change]) -> ProofOnly<Bool> {
+  claim result
+
+  var live = Show.new(bounds), replayed: Show? = none
+  if not replay(edit replayed, bytes.encode(Record.declare(bounds))) { return proof_only(false) }
+
+  for change in changes {
+    invariant replayed is some(so_far) and identical(so_far, live)
+    invariant identical(live.bounds, bounds)
+
+    live.apply(change) catch _ { continue }
+    if not replay(edit replayed, bytes.encode(Record.change(change))) { return proof_only(false) }
+  }
+
+  proof_only(replayed is some(again) and identical(again, live) and identical(again.bounds, bounds))
+}

@@ -209,7 +209,7 @@ spec fn can_move(shot: Shot, delta: Cdl, bounds: Bounds) -> Bool {
   is_within(latest(shot).moved(delta), bounds)
 }
 
-spec fn has_effect(was: Show, change: Change, now: Show) -> Bool {
+pub spec fn has_effect(was: Show, change: Change, now: Show) -> Bool {
   match change {
     :add(name) => identical(
       now.shots,
@@ -250,7 +250,7 @@ spec fn gains(was: Shot, now: Shot, grade: Cdl, origin: Origin) -> Bool {
 }
 
 // Whatever the change, nothing that was recorded is altered or lost.
-spec fn keeps_history(was: Show, now: Show) -> Bool {
+pub spec fn keeps_history(was: Show, now: Show) -> Bool {
   identical(now.bounds, was.bounds)
     and now.shots.size >= was.shots.size
     and every at, shot in was.shots {

@@ -8,7 +8,7 @@ import io
 import grade/bounds { Bounds }
 import server/wal
 import ./records { Record }
-import ./show { Change, Show, is_allowed }
+import ./show { Change, Show, has_effect, is_allowed, keeps_history }
 
 const log_name = "grades"
 internal const log_files: List<Text> = ["{log_name}.0", "{log_name}.1"]
@@ -20,6 +20,12 @@ pub unique type Ledger { pub readonly show: Show, log: wal.BlockingLog }
 
 // Starts a show with no shots. It also finishes a `create` that a crash interrupted.
 pub fn create(folder: Path, bounds: Bounds) {
+  claim before wal.BlockingLog.append(_, encoded) {
+    encoded == bytes.encode(Record.declare(bounds))
+  }
+
+  claim if succeeds { wal.BlockingLog.append returned _ }
+
   var replayed: Show? = none
   var log = wal.open_blocking(folder, log_name, record => records.replay(edit replayed, record))
   if replayed is not none { fail OpenError.show_exists }
@@ -81,6 +87,13 @@ pub fn Ledger.record(edit self, change: Change) {
 
   claim if succeeds { Show.apply returned _ }
   claim if fails { identical(@show, old @show) }
+
+  // The log and the show each take it once, and neither takes it without the other.
+  claim wal.BlockingLog.append.calls.size <= 1
+  claim succeeds == (wal.BlockingLog.append returned _)
+  claim if succeeds {
+    has_effect(old @show, change, @show) and keeps_history(old @show, @show)
+  }
 
   if @show.refusal(change) is some(reason) { fail reason }
   @log.append(bytes.encode(Record.change(change)))

@@ -9,7 +9,7 @@ import ledger/show { Refusal }
 import ledger/store { Ledger, OpenError }
 import ./commands { Command }
 import ./reports
-import ./steps { Refused, step_for }
+import ./steps { Refused, asks_for, step_for }
 
 const exit_refused: u8 = 1
 const exit_failed: u8 = 3
@@ -34,6 +34,10 @@ pub fn run(folder: Path, command: Command) -> u8 {
 }
 
 fn dispatch(folder: Path, command: Command) -> u8 {
+  claim before store.create(_, bounds) {
+    command is :init(declaration) and identical(bounds, declaration.bounds())
+  }
+
   if command is :init(declaration) {
     store.create(folder, declaration.bounds())
   } else if command is :session {
@@ -99,6 +103,15 @@ fn parse(words: [Str]) -> Command? {
 }
 
 fn perform(edit ledger: Ledger, command: Command) {
+  // What's logged is the change that was asked for, and it isn't confirmed until it's been logged.
+  claim before Ledger.record(_, change) { asks_for(command, old ledger.show, change) }
+  claim Ledger.record.calls.size <= 1
+  claim before print(_) {
+    if command.writes() { Ledger.record returned _ }
+  }
+
+  claim if succeeds and command.writes() { Ledger.record returned _ }
+
   match step_for(ledger.show, command) {
     :print(text) => print(text)
     :record(change) => {
