@@ -1,7 +1,7 @@
 // These tests run the real main on a simulated machine.
 import server/scenarios {
-  CommandResult, becomes_true, check_all_or_nothing, check_concurrent, power_loss, read_file_bytes,
-  remove_file, write_file, run_command, set_disk_fault, start_command,
+  CommandResult, becomes_true, check_all_or_nothing, check_concurrent, main_host, power_loss,
+  read_file_bytes, remove_file, write_file, run_command, set_disk_fault, start_command,
 }
 import ./helpers { expect_refusal, output, with_show }
 
@@ -215,15 +215,18 @@ test "two commands at once act as if one ran after the other" with scenarios {
   ]))
 }
 
+// Tears the mark that follows the last record, so that the next writer moves the log to grades.1.
+fn tear_log() {
+  var log = read_file_bytes("film/grades.0") else panic("the show has no log")
+  end = log.find_last('\n') else panic("the log has no record")
+  log[end] = 0
+  write_file("film/grades.0", log)
+}
+
 test "a question isn't turned away by a change, even one that repairs the log" with scenarios {
   is_torn = each(false, true)
   with_show(() => {
-    if is_torn {
-      var log = read_file_bytes("film/grades.0") else panic("the show has no log")
-      log[(log.find_last('\n') else panic("the log has no record")) + 1] = '7'
-      write_file("film/grades.0", log)
-    }
-
+    if is_torn { tear_log() }
     check_concurrent("film list", "film ripple a c --slope 0.1", reads: whole_show)
     check_concurrent("film ripple a b --slope 0.1", "film list", reads: whole_show)
   })
@@ -297,6 +300,24 @@ test "a session stops when the disk fails, and confirms nothing more" with scena
   })
 }
 
+test "a failure says that the change may have been saved only if that's in doubt" with scenarios {
+  is_in_doubt = each(false, true)
+  with_show(() => {
+    session = start_command("film session")
+    session.type_text("add d\n")
+    expect becomes_true(1s, () => session.stdout().lines().size == 1)
+
+    // One failed sync can be undone, but not if the syncs that undo it fail too.
+    main_host().edit_disk(disk => {
+      disk.failing_syncs = if is_in_doubt { 100 } else { 1 }
+    })
+
+    session.type_text("add e\n")
+    expect session.wait_for_exit(1m) == 3
+    expect session.stderr().contains("The change may have been saved") == is_in_doubt
+  })
+}
+
 const edits: List<Text> = [
   "ripple a c --slope 0.1",
   "adjust b --power 0.7",
@@ -306,7 +327,14 @@ const edits: List<Text> = [
 
 test "whatever fails, a session keeps each change that it confirmed, and at most one more"
     with scenarios {
+  has_moved = each(false, true)
   with_show(() => {
+    if has_moved {
+      tear_log()
+      _ = output("session")
+      expect read_file_bytes("film/grades.1") is some(log) and log.size > 100
+    }
+
     // Another show takes the same edits with no faults.
     for command in ["init", "add a", "add b", "add c"] { _ = run_command("twin {command}") }
     var digests: List<Text> = [run_command("twin digest").stdout]

@@ -51,3 +51,11 @@ test "a reader starts again if a writer gets in its way" {
   for _ in 0..each(1, 3) { Disk.read_at.answer_next(:ok(0)) }
   expect all_bits(read("show")) == all_bits(before)
 }
+
+test "a reader gives no grades that it couldn't sync, unless the disk is read-only" {
+  before = grade_a_show()
+  Disk.sync.answer_next(:failed(each(:read_only, :unsupported)))
+  expect all_bits(read("show")) == all_bits(before)
+  Disk.failing_syncs = 1
+  expect read("show") fails io.Error { .. }
+}
