@@ -71,6 +71,14 @@ test "any option can be repeated in a session only if it can on the command line
   })
 }
 
+test "any spacing separates words, and only a line that starts with # is a comment" with scenarios {
+  with_show(() => {
+    result = run_command("film session", input: " \t\n\t# add x\nadd\t #d \nset  #d\t--slope 2")
+    expect result.exit_code == 0 and result.stdout.lines().size == 2
+    expect output("show '#d'").starts_with("#d v2 slope 2,2,2 ")
+  })
+}
+
 test "a change that follows crash is read in the same way" with scenarios {
   with_show(() => {
     expect run_command("film session", input: "crash adjust a --slope 0.1 --slope 0.2")

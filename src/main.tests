@@ -117,6 +117,7 @@ test "a refusal says why" with scenarios {
     expect_refusal("show a 0", "a has no version 0, and its latest is 1")
     expect_refusal("revert a 2", "a has no version 2, and its latest is 1")
     expect_refusal("compare a 1 2", "a has no version 2, and its latest is 1")
+    expect_refusal("compare a 0 1", "a has no version 0, and its latest is 1")
     expect_refusal("touched 1", "there's no ripple 1")
     expect_refusal("ripple c a --slope 1", "c comes after a")
     expect_refusal(
@@ -147,6 +148,18 @@ test "a show keeps the bounds that it declared" with scenarios {
     expect_refusal(
       "set a --saturation 0",
       "a would have a saturation outside 1 to 2, so nothing was changed",
+    )
+  })
+}
+
+test "bounds can hold a value at 1" with scenarios {
+  scenarios.run(main, autostart: false, () => {
+    _ = output("init --power 1,1")
+    expect output("add a") == "a v1 slope 1,1,1 offset 0,0,0 power 1,1,1 saturation 1\n"
+    expect output("add b") == "b v1 slope 1,1,1 offset 0,0,0 power 1,1,1 saturation 1\n"
+    expect_refusal(
+      "adjust b --power 0,0,1e-15",
+      "b would have a power outside 1 to 1, so nothing was changed",
     )
   })
 }

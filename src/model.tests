@@ -125,6 +125,20 @@ fn describe(grade: Grade, in_bits: Bool) -> Text {
     .join(" ")
 }
 
+// Returns what confirms the edit that the model has just taken.
+fn Model.receipt(self, step: Edit) -> Text {
+  match step {
+    :set(shot, _) | :adjust(shot, _) | :revert(shot, _) => {
+      count = @shots[shot].size
+      "s{shot} v{count} {describe(@shots[shot][count - 1].grade, in_bits: false)}\n"
+    }
+    :ripple(first, last, _) => {
+      noun = if first == last { "shot" } else { "shots" }
+      "ripple {@ripples.size} touched {last - first + 1} {noun}\n"
+    }
+  }
+}
+
 // Returns each question that can be asked about the shots, with its answer. Comparisons are only
 // made with a shot's latest version.
 fn Model.answers(self, in_bits: Bool) -> List<(Text, Text)> {
@@ -185,15 +199,15 @@ test "every version, and every answer, matches a plain model" (
     added = Version { grade: [1.0, 1.0, 1.0, 0.0, 0.0, 0.0, 1.0, 1.0, 1.0, 1.0], origin: "added" }
     var model = Model { declared, shots: List.filled(3, [added]) }
     for steps in [first, second] {
-      var accepted = 0
+      var receipts = List<Text>()
       for step in steps {
         model = edited(model, step) else continue
-        accepted += 1
+        receipts.push(model.receipt(step))
       }
 
       result = run_command("film session", input: steps.map(step => step.command()).join("\n"))
-      expect result.stdout.lines().size == accepted
-      expect result.exit_code == if accepted == steps.size { 0 } else { 1 }
+      expect result.stdout == receipts.join("")
+      expect result.exit_code == if receipts.size == steps.size { 0 } else { 1 }
       power_loss()
     }
 
