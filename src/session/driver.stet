@@ -67,6 +67,14 @@ fn run_session(folder: Path) -> u8 {
 }
 
 fn run_line(edit ledger: Ledger, folder: Path, line: [u8]) {
+  // A session never goes on after a simulated crash has given other grades.
+  claim if succeeds or fails Refused(_) {
+    every drills.crash(_, _) returned recovery { recovery.outcome is not :different }
+      and every drills.crash_during(_, _, _) returned cuts {
+        cuts.halfway.outcome is not :different and cuts.written.outcome is not :different
+      }
+  }
+
   if line.trim().is_empty() or line.trim().starts_with("#") { return }
 
   text = line.utf8() else fail Refused { message: "the line isn't UTF-8" }
