@@ -54,7 +54,7 @@ test "a reader starts again if a writer gets in its way" {
 
 test "a reader gives no grades that it couldn't sync, unless the disk is read-only" {
   before = grade_a_show()
-  Disk.sync.answer_next(:failed(each(:read_only, :unsupported)))
+  Disk.sync_yielding.answer_next(:failed(each(:read_only, :unsupported)))
   expect all_bits(read("show")) == all_bits(before)
   Disk.failing_syncs = 1
   expect read("show") fails io.Error { .. }
