@@ -18,6 +18,7 @@
 4. A revert gives me exactly the grade that the version had.
 5. No change alters or removes an earlier version, and a refused change alters nothing.
 6. No version of any shot has its power or saturation outside the show's bounds.
+7. A show that an earlier release wrote replays to the same bits in every later one.
 
 ## Other rules
 - A shot starts at version 1, with a slope, power and saturation of 1 and an offset of 0. So declared
@@ -36,7 +37,9 @@
   an option two values is malformed.
 - A session skips blank lines and those that start with `#`. It reports a refused or malformed line,
   carries on, and exits with 1. It stops at once for anything that exits with 3.
-- A log that has lost its end, or whose last record is damaged, looks like one that a crash cut
-  short, and opens without those changes. Compare digests after copying a show. Damage anywhere else
-  is reported, and the show doesn't open.
+- A log that has lost its end, or whose last record is damaged, can look like one that a crash cut
+  short, and then opens without those changes. Compare digests after copying a show. Damage to any
+  other record is reported, and the show doesn't open.
+- Copy both of a show's files, though only one holds the log at a time. If that one is lost, the show
+  doesn't open. If the other is, questions fail until a change or a session has replaced it.
 - A show's files, grades.0 and grades.1, start out readable only by their owner.

@@ -58,15 +58,36 @@ These hold for the ledger's engine, whatever changes it's given:
 - No change alters or removes an earlier version, and a refused change alters nothing.
 - A change is refused only if it would break a bound or make a value that isn't finite, if its shot
   or version doesn't exist, if its range runs backward, or if it reuses a name.
-- A change is made only after the log has accepted its record, and replaying that record on the same
-  show gives the same result, bit for bit.
+- A change is made if and only if the log accepts its record, which it's given at most once. Nothing
+  else adds to the log, apart from the bounds that start it.
+- Replaying the records of a show's bounds and changes, in order, gives that same show, bit for bit.
+
+These hold for a command, once its words have been read:
+
+- It becomes the change that it asks for: on the shots that it names, with the values that it gives,
+  and with a shot's other values left alone. If the engine allows that change, the command's own
+  checks don't refuse it. A question never becomes a change.
+- Nothing is printed to confirm a change until the log has accepted it.
+- `init` logs the bounds that it's given, and the usual ones for any that are left out.
+- A session doesn't go on to its next line once a simulated crash has reported other grades.
+
+The proofs stop at the log's library, at the words that are typed and at the text that's printed.
+The engine is proved not to panic. Elsewhere, indexes and sums are checked as the program runs, and
+one that failed would stop it with exit code 101.
 
 ## What's only tested
 
-- That the log gives back every confirmed record in order after a crash. The tests try kills, power
-  cuts, torn writes and failing disks in simulation, and kill the real program in long sessions.
-- Reading commands, printing, the digest, the simulated crashes, and two runs at once. The tests
-  compare the whole program with two independent models.
+- That opening a show replays every confirmed record in order after a crash. The tests try kills,
+  power cuts, torn writes and failing disks in simulation, and kill the real program in long sessions.
+- That a show from an earlier release keeps its bits. The proof of replay is about one release, so
+  the logs in [test/kept](test/kept/README.md) are replayed by each new one.
+- That damage is noticed. One of those logs is cut short, and has a bit flipped, at every byte of its
+  changes.
+- Reading commands, and that a session reads a line as the command line reads the same words.
+- What's printed, including the digest. The tests compare the whole program with two independent
+  models.
+- That a simulated crash tears a write and judges the result rightly, and the exit codes.
+- Two runs at once, and that questions are answered while other runs make changes.
 
 ## The code
 
