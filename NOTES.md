@@ -21,13 +21,14 @@
 7. A show that an earlier release wrote replays to the same bits in every later one.
 
 ## Other rules
-- A shot starts at version 1, with a slope, power and saturation of 1 and an offset of 0. So declared
-  bounds have to include 1.
+- A shot starts at version 1, with a slope, power and saturation of 1 and an offset of 0. So
+  declared bounds have to include 1.
 - Versions are numbered for each shot, and ripples for the whole show. Every accepted change adds a
   version, even if no value moves.
 - Slope and offset have no bounds, but have to stay finite.
 - Values are 64-bit floats, and are printed with the fewest digits that read back exactly. Sums
-  round, so one that should land on a bound can pass it and be refused. `set` reaches a bound exactly.
+  round, so one that should land on a bound can pass it and be refused. `set` reaches a bound
+  exactly.
 - A shot's name is one printable word that doesn't start with a dash. Names are compared by their
   bytes.
 - One run at a time can change a show, and a second is turned away. Questions are answered while a
@@ -40,6 +41,6 @@
 - A log that has lost its end, or whose last record is damaged, can look like one that a crash cut
   short, and then opens without those changes. Compare digests after copying a show. Damage to any
   other record is reported, and the show doesn't open.
-- Copy both of a show's files, though only one holds the log at a time. If that one is lost, the show
-  doesn't open. If the other is, questions fail until a change or a session has replaced it.
+- Copy both of a show's files, though only one holds the log at a time. If that one is lost, the
+  show doesn't open. If the other is, questions fail until a change or a session has replaced it.
 - A show's files, grades.0 and grades.1, start out readable only by their owner.

@@ -78,11 +78,12 @@ one that failed would stop it with exit code 101.
 ## What's only tested
 
 - That opening a show replays every confirmed record in order after a crash. The tests try kills,
-  power cuts, torn writes and failing disks in simulation, and kill the real program in long sessions.
+  power cuts, torn writes and failing disks in simulation, and kill the real program in long
+  sessions.
 - That a show from an earlier release keeps its bits. The proof of replay is about one release, so
   the logs in [test/kept](test/kept/README.md) are replayed by each new one.
-- That damage is noticed. One of those logs is cut short, and has a bit flipped, at every byte of its
-  changes.
+- That damage is noticed. One of those logs is cut short, and has a bit flipped, at every byte of
+  its changes.
 - Reading commands, and that a session reads a line as the command line reads the same words.
 - What's printed, including the digest. The tests compare the whole program with two independent
   models.

@@ -5,7 +5,7 @@ import error
 import io
 import system
 import ledger/drills { Recovery }
-import ledger/show { Refusal }
+import ledger/show { Change, Refusal, is_allowed }
 import ledger/store { Ledger, OpenError }
 import ./commands { Command }
 import ./reports
@@ -38,6 +38,8 @@ fn dispatch(folder: Path, command: Command) -> u8 {
     command is :init(declaration) and identical(bounds, declaration.bounds())
   }
 
+  claim if succeeds and command is :init(_) { store.create returned _ }
+
   if command is :init(declaration) {
     store.create(folder, declaration.bounds())
   } else if command is :session {
@@ -55,6 +57,10 @@ fn dispatch(folder: Path, command: Command) -> u8 {
 
 // A mistake in one line doesn't end the session, but a failure of the disk does.
 fn run_session(folder: Path) -> u8 {
+  claim before run_line(_, _, _) {
+    not (run_line failed DrillFailed(_)) and not (run_line failed OutputLost(_))
+  }
+
   var ledger = store.open(folder), line_number = 0, exit_code: u8 = 0
   io.each_stdin_line(line => {
     line_number += 1
@@ -114,11 +120,18 @@ fn perform(edit ledger: Ledger, command: Command) {
   // What's logged is the change that was asked for, and it isn't confirmed until it's been logged.
   claim before Ledger.record(_, change) { asks_for(command, old ledger.show, change) }
   claim Ledger.record.calls.size <= 1
-  claim before print(_) {
+  claim before io.write_stdout(_) {
     if command.writes() { Ledger.record returned _ }
   }
 
   claim if succeeds and command.writes() { Ledger.record returned _ }
+
+  // A change that the show allows always gets as far as the log.
+  claim every change: Change {
+    if asks_for(command, old ledger.show, change) and is_allowed(old ledger.show, change) {
+      Ledger.record called
+    }
+  }
 
   match step_for(ledger.show, command) {
     :print(text) => print(text)
