@@ -207,6 +207,39 @@ test "a malformed command exits with 2" with scenarios {
   })
 }
 
+// A shot can't be renamed or removed, and each of these would be listed as d, or as nothing.
+test "a name with an invisible character is refused" with scenarios {
+  name = each(
+    "d\u{200b}",  // a zero-width space
+    "\u{feff}d",  // a byte-order mark, as where two scripts have been joined
+    "d\u{200d}",  // a joiner, with nothing to join
+    "d\u{ad}",    // a soft hyphen
+    "d\u{fe0f}",  // a variation selector
+    "d\u{fff9}",  // an annotation's anchor
+    "\u{3164}",   // a Hangul filler, which Unicode counts as a letter
+  )
+
+  with_show(() => {
+    expect run_command("film add {name}").exit_code == 2
+    expect run_command("film session", input: "add {name}").exit_code == 1
+    expect output("list").lines().size == 3
+  })
+}
+
+test "a name can be in any script, with its accents and punctuation" with scenarios {
+  name = each(
+    "sc12/A-010_v2.1",
+    "café",
+    "cafe\u{301}",
+    "第3話",
+    "दृश्य",
+    "🎬",
+    "\u{646}\u{645}\u{627}\u{200c}\u{647}\u{627}",  // Persian spells this with a non-joiner
+  )
+
+  with_show(() => { expect output("add {name}").starts_with("{name} v1 ") })
+}
+
 table Sample | command: Str {
   add        | "film add d"
   set        | "film set a --slope 2"
