@@ -29,7 +29,8 @@
 - Values are 64-bit floats, and are printed with the fewest digits that read back exactly. Sums
   round, so one that should land on a bound can pass it and be refused. `set` reaches a bound
   exactly.
-- A shot's name is one printable word that doesn't start with a dash. Names are compared by their
+- A new shot's name is one printable word that doesn't start with a dash. It has no invisible
+  characters, apart from the joiners inside Persian and Indic words. Names are compared by their
   bytes.
 - One run at a time can change a show, and a second is turned away. Questions are answered while a
   session is open, and may include a change that's still being saved. If the disk then refuses that

@@ -5,6 +5,7 @@ import cli
 import system
 import grade/bounds { Bounds, Range }
 import grade/cdl { Cdl, Rgb }
+import server/account
 
 pub type Command =
   | init(Declaration)  // start a show, and declare its bounds
@@ -78,6 +79,7 @@ fn is_one_word(name: Str) -> Bool {
   not name.is_empty()
     and not name.starts_with("-")
     and not name.chars.any(c => c.is_space() or c.is_unsafe_to_print())
+    and account.is_visible_name(name)
 }
 
 pub data Declaration {
