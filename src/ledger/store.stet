@@ -81,6 +81,9 @@ pub fn Ledger.record(edit self, change: Change) {
     is_allowed(old @show, change) and encoded == bytes.encode(Record.change(change))
   }
 
+  // The disk is all that can turn away a change that the show allows.
+  claim if is_allowed(old @show, change) { wal.BlockingLog.append called }
+
   claim before Show.apply(_, applied) {
     identical(applied, change) and wal.BlockingLog.append returned _
   }

@@ -19,6 +19,9 @@ type DrillFailed {}
 
 // Runs one command, and returns the exit code.
 pub fn run(folder: Path, command: Command) -> u8 {
+  // So the claims about when a change is confirmed cover all of the output.
+  claim never uses Console except [print]
+
   dispatch(folder, command) catch e {
     return match e {
       Refused(refused) => complain(exit_refused, refused.message)
@@ -39,6 +42,16 @@ fn dispatch(folder: Path, command: Command) -> u8 {
   }
 
   claim if succeeds and command is :init(_) { store.create returned _ }
+
+  // A change on the command line is performed once, as it was given, before anything is printed.
+  claim before perform(_, performed) {
+    command is :session
+      or (identical(performed, command) and perform never called and print never called)
+  }
+
+  claim if succeeds and command.writes() and command is not (:init(_) | :session) {
+    perform returned _
+  }
 
   if command is :init(declaration) {
     store.create(folder, declaration.bounds())
@@ -80,6 +93,14 @@ fn run_line(edit ledger: Ledger, folder: Path, line: [u8]) {
         cuts.halfway.outcome is not :different and cuts.written.outcome is not :different
       }
   }
+
+  // A line's command is performed once, as it was read, or else it's only used in a drill.
+  claim before perform(_, performed) {
+    last parse returned some(parsed) and identical(performed, parsed)
+  }
+
+  claim before perform(_, _) { perform never called and print never called }
+  claim if succeeds and parse returned some(_) { (perform called) != (crash_during called) }
 
   if line.trim().is_empty() or line.trim().starts_with("#") { return }
 
