@@ -25,7 +25,7 @@ grades film list                                  # every shot's grade
 grades film history sh010
 grades film compare sh010 2 4                     # side by side
 grades film touched 1                             # the shots that ripple 1 touched
-grades film digest                                # equal on two copies that have the same grades
+grades film digest                                # equal on two copies that have the same versions
 ```
 
 A session takes the same commands from standard input, and replays the log only once. It can also
@@ -47,33 +47,36 @@ the output failed, the log is damaged or in use, or a simulated crash gave other
 
 ## What's proved
 
-These hold for the ledger's engine, whatever changes it's given:
+These hold for a show, whatever changes it's given:
 
 - No version of any shot has a power or a saturation outside the show's bounds, or a value that
   isn't finite.
 - A ripple gives each shot in its range one new version, which is its last grade plus the ripple's
-  change, and leaves every other shot as it was. The shots that it's reported to have touched are
+  change, and leaves every other shot as it was. The show's record of which shots it touched has
   exactly those.
 - A revert adds a version with exactly the bits of the chosen one.
 - No change alters or removes an earlier version, and a refused change alters nothing.
 - A change is refused only if it would break a bound or make a value that isn't finite, if its shot
-  or version doesn't exist, if its range runs backward, or if it reuses a name.
-- A change is made if and only if the log accepts its record, which it's given at most once. Nothing
-  else adds to the log, apart from the bounds that start it.
+  or version doesn't exist, if its range runs backward, if it reuses a name, or if the log can't
+  save it.
+- A run makes a change if and only if the log accepts it, and gives it to the log at most once. If
+  the disk fails, the log may keep a change without accepting it, and the run then warns of that.
+  The warning is only tested.
+- Only changes and bounds are added to the log.
 - Replaying the records of a show's bounds and changes, in order, gives that same show, bit for bit.
 
 These hold for a command, once its words have been read:
 
-- It becomes the change that it asks for: on the shots that it names, with the values that it gives,
-  and with a shot's other values left alone. If the engine allows that change, the command's own
-  checks don't refuse it. A question never becomes a change.
+- It makes the change that it asks for, once: on the shots that it names, with the values that it
+  gives, and with a shot's other values left alone. If the show allows that change, the command's
+  own checks don't refuse it. A question never becomes a change.
 - Nothing is printed to confirm a change until the log has accepted it.
 - `init` logs the bounds that it's given, and the usual ones for any that are left out.
 - A session doesn't go on to its next line once a simulated crash has reported other grades.
 
 The proofs stop at the log's library, at the words that are typed and at the text that's printed.
-The engine is proved not to panic. Elsewhere, indexes and sums are checked as the program runs, and
-one that failed would stop it with exit code 101.
+Checking a change and applying it in memory are proved not to panic. Elsewhere, indexes and sums are
+checked as the program runs, and one that failed would stop it with exit code 101.
 
 ## What's only tested
 
@@ -82,12 +85,15 @@ one that failed would stop it with exit code 101.
   sessions.
 - That a show from an earlier release keeps its bits. The proof of replay is about one release, so
   the logs in [test/kept](test/kept/README.md) are replayed by each new one.
-- That damage is noticed. One of those logs is cut short, and has a bit flipped, at every byte of
-  its changes.
+- That a damaged record is noticed. One of those logs has a bit flipped in every byte of its
+  changes. A log that's cut short is **not** noticed: it opens with the changes that are whole, so
+  compare digests after copying a show.
+- That `init` leaves an existing show alone.
 - Reading commands, and that a session reads a line as the command line reads the same words.
-- What's printed, including the digest. The tests compare the whole program with two independent
-  models.
-- That a simulated crash tears a write and judges the result rightly, and the exit codes.
+- That a question is answered about the right shot, version or ripple, and all that's printed,
+  including the digest. The tests compare the whole program with two independent models.
+- That a simulated crash tears a write, judges the result rightly and leaves the show's files alone.
+- The exit codes.
 - Two runs at once, and that questions are answered while other runs make changes.
 
 ## The code
