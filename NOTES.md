@@ -6,28 +6,9 @@
   grades with no warning, and new changes reuse the lost version numbers. Only comparing digests
   shows it. A third file could note the log's length as each run ends, but every copy and restore
   would have to bring that file too.
-- **May a question give a grade that isn't confirmed yet?** It may include a change that another run
-  is still saving. If the disk then refuses that change, it's taken back, and its version number
-  goes to the next one. So a render could use a grade that the show never keeps. Questions could be
-  turned away while a show is open for changes, but then none is answered during a session.
 - **Should a session run a last line that has no newline?** It does, since scripts often end that
   way. But if the program that feeds it dies partway through `--slope 0.25`, the session saves
   `--slope 0.2` and exits with 0. Refusing such a line would stop that, and those scripts too.
-- **Should a session stop at a refused line?** It reports a refused or malformed line, carries on,
-  and exits with 1. That suits a person at a keyboard, but in a script a later `adjust` or `revert`
-  then works on a grade or a version that its author didn't mean.
-- **Is a change that would pass a bound refused, or cut short at the bound?** It's refused, and a
-  ripple is refused as a whole. Cutting it short would give some shots of a ripple a different
-  change from the rest, and the spec says that they all get one. Sums round, so one that should land
-  on a bound can pass it: from a power of 1, `adjust --power -0.9` is refused at a bound of 0.1.
-  `set` reaches a bound exactly.
-- **Who declares the bounds?** The spec gives no numbers, so each show declares its own when it's
-  created, and keeps them for good. The defaults are 0.1 to 4 for power and 0 to 4 for saturation.
-- **Does a relative change add or multiply?** It adds, for all ten values.
-- **What's a run of shots?** Those from one shot to another, both included, in the order that they
-  were added. The spec has no editing of the cut, so shots can't be moved, renamed or removed.
-- **Are names that look alike the same shot?** No, they're compared by their bytes. So `café` with
-  its accent typed as one character, and as two, are two shots.
 
 ## Rules that must always hold
 1. A change that I was told is saved survives any crash, and a change that the crash interrupted is
@@ -37,9 +18,21 @@
 4. A revert gives me exactly the grade that the version had.
 5. No change alters or removes an earlier version, and a refused change alters nothing.
 6. No version of any shot has its power or saturation outside the show's bounds.
-7. A show that an earlier release wrote replays to the same bits in every later one.
+7. A show that an earlier release wrote replays to the same bits and the same digest in every
+   later one.
+8. A strict session runs nothing after a refused line.
 
 ## Other rules
+- Each show declares its bounds when it's created, and keeps them for good. The defaults are 0.1 to
+  4 for power and 0 to 4 for saturation. Negative slopes and bounds are stored as given.
+- A change that would pass a bound is refused, and a ripple is refused whole. That holds even if it
+  only passes by rounding: from a power of 1, `adjust --power -0.9` is refused at a bound of 0.1.
+  `set` reaches a bound exactly.
+- A relative change adds, for all ten values.
+- A run of shots goes from one to another, both included, in the order that they were added. Shots
+  can't be moved, renamed or removed.
+- Names are compared by their bytes. So `café` with its accent typed as one character, and as two,
+  are two shots.
 - A shot starts at version 1, with a slope, power and saturation of 1 and an offset of 0. So
   declared bounds have to include 1.
 - Versions are numbered for each shot, and ripples for the whole show. Every accepted change adds a
@@ -51,6 +44,10 @@
   characters, apart from the joiners inside Persian and Indic words.
 - One run at a time can change a show, and a second is turned away. Questions are answered while a
   session is open, and one is turned away only if writers spoil ten reads in a row.
+- A question may see a change that's still being saved, since the farm needs answers during a
+  session. If the disk then refuses that change, its version number goes to the next one.
+- A session reports a refused or malformed line, carries on, and exits with 1. With `--strict` it
+  stops at that line, and the earlier changes stay saved.
 - A session reads a line as the command line reads the same words, with no quoting. In both, giving
   an option two values is malformed.
 - A session skips blank lines and those that start with `#`. It stops at once for anything that
@@ -60,4 +57,5 @@
 - Damage to a record that has a whole one after it is reported, and the show doesn't open.
 - Copy both of a show's files, though only one holds the log at a time. If that one is lost, the
   show doesn't open. If the other is, questions fail until a change or a session has replaced it.
+  Either way, a question names the file that's missing.
 - A show's files, grades.0 and grades.1, start out readable only by their owner.

@@ -45,6 +45,10 @@ The exit code is 1 if a command was refused, 2 for a malformed command line, and
 the output failed, the log is damaged or in use, or a simulated crash gave other grades.
 [NOTES.md](NOTES.md) has the choices that were made where the spec is silent.
 
+Questions are answered while a session is open, and may see a change that it's still saving. If the
+disk then refuses that change, it's taken back, and the next one gets its version number. So a grade
+is only final once the run that made it has confirmed it.
+
 ## What's proved
 
 These hold for a show, whatever changes it's given:
