@@ -21,3 +21,6 @@ pub fn with_show(scene: fn()) {
     scene()
   })
 }
+
+// Returns a session's input, in which every line has its newline.
+pub fn script_of(lines: [Text]) -> Text { lines.map(line => "{line}\n").join("") }

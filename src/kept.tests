@@ -47,7 +47,7 @@ test "a kept show has the same digest for a reader and for a session" with scena
   kept = each(Kept.all)
   with_kept(kept, () => {
     expect output("digest") == kept.digest
-    expect run_command("film session", input: "digest").stdout == kept.digest
+    expect run_command("film session", input: "digest\n").stdout == kept.digest
     power_loss()
     expect output("digest") == kept.digest
   })
@@ -90,7 +90,8 @@ const record_ends: List<Int> = [
 fn digests_so_far() -> List<Text> {
   _ = run_command("twin init --power 0.25,3 --saturation 0.5,2")
   script = changes.utf8_lossy().lines().filter(line => not line.starts_with("#"))
-  printed = run_command("twin session", input: "digest\n{script.join("\ndigest\n")}\ndigest").stdout
+  input = "digest\n{script.join("\ndigest\n")}\ndigest\n"
+  printed = run_command("twin session", input).stdout
   printed.lines().filter(line => not line.contains(" ")).map(line => "{line}\n")
 }
 

@@ -6,7 +6,7 @@ import ./helpers { output, with_show }
 fn with_twins(scene: fn()) {
   with_show(() => {
     _ = run_command("twin init")
-    _ = run_command("twin session", input: "add a\nadd b\nadd c")
+    _ = run_command("twin session", input: "add a\nadd b\nadd c\n")
     scene()
   })
 }
@@ -15,7 +15,7 @@ fn with_twins(scene: fn()) {
 // they did the same, and returns what each printed to standard error.
 fn expect_alike(words: Str) -> (Text, Text) {
   direct = run_command("film {words}")
-  session = run_command("twin session", input: words)
+  session = run_command("twin session", input: "{words}\n")
 
   // A session exits with 1 for a malformed line too, and its help doesn't mention SHOW.
   expect session.exit_code == if direct.exit_code == 2 { 1 } else { direct.exit_code }
@@ -62,7 +62,8 @@ test "any option can be repeated in a session only if it can on the command line
         words = "{command} {given} {given}"
         message = "{option} was given twice"
         expect run_command("film {words}").stderr.contains(message) == not is_flag
-        expect run_command("film session", input: words).stderr.contains(message) == not is_flag
+        expect run_command("film session", input: "{words}\n").stderr.contains(message)
+          == not is_flag
         if not is_flag { refused += 1 }
       }
     }
@@ -73,7 +74,7 @@ test "any option can be repeated in a session only if it can on the command line
 
 test "any spacing separates words, and only a line that starts with # is a comment" with scenarios {
   with_show(() => {
-    result = run_command("film session", input: " \t\n\t# add x\nadd\t #d \nset  #d\t--slope 2")
+    result = run_command("film session", input: " \t\n\t# add x\nadd\t #d \nset  #d\t--slope 2\n")
     expect result.exit_code == 0 and result.stdout.lines().size == 2
     expect output("show '#d'").starts_with("#d v2 slope 2,2,2 ")
   })
@@ -81,7 +82,7 @@ test "any spacing separates words, and only a line that starts with # is a comme
 
 test "a change that follows crash is read in the same way" with scenarios {
   with_show(() => {
-    expect run_command("film session", input: "crash adjust a --slope 0.1 --slope 0.2")
+    expect run_command("film session", input: "crash adjust a --slope 0.1 --slope 0.2\n")
       == CommandResult { exit_code: 1, stderr: "grades: line 1: --slope was given twice\n" }
   })
 }

@@ -3,7 +3,7 @@ import server/scenarios {
   CommandResult, becomes_true, check_all_or_nothing, check_concurrent, main_host, power_loss,
   read_file_bytes, remove_file, write_file, run_command, set_disk_fault, start_command,
 }
-import ./helpers { expect_refusal, output, with_show }
+import ./helpers { expect_refusal, output, script_of, with_show }
 
 test "a shot is set, adjusted, rippled and reverted" with scenarios {
   with_show(() => {
@@ -221,7 +221,7 @@ test "a name with an invisible character is refused" with scenarios {
 
   with_show(() => {
     expect run_command("film add {name}").exit_code == 2
-    expect run_command("film session", input: "add {name}").exit_code == 1
+    expect run_command("film session", input: "add {name}\n").exit_code == 1
     expect output("list").lines().size == 3
   })
 }
@@ -299,7 +299,7 @@ test "a session reports a bad line, and carries on" with scenarios {
   with_show(() => {
     lines =
       "# reel 1\n\nadjust z --slope 1\n  adjust a --slope 1\r\nadjust a\nsession\ninit\nshow a 1\n"
-    result = run_command("film session", input: concat([lines, [0xff]]))
+    result = run_command("film session", input: concat([lines, [0xff], "\n"]))
     expect result.exit_code == 1
     expect result.stdout.lines() == [
       "a v2 slope 2,2,2 offset 0,0,0 power 1,1,1 saturation 1",
@@ -312,7 +312,7 @@ test "a session reports a bad line, and carries on" with scenarios {
       "grades: line 7: the show already exists",
       "grades: line 9: the line isn't UTF-8",
     ]
-    expect run_command("film session", input: "help").stdout.contains("ripple")
+    expect run_command("film session", input: "help\n").stdout.contains("ripple")
   })
 }
 
@@ -390,21 +390,21 @@ test "whatever fails, a session keeps each change that it confirmed, and at most
     }
 
     confirmed =
-      simulate(() => run_command("film session", input: edits.join("\n"))).stdout.lines().size
+      simulate(() => run_command("film session", input: script_of(edits))).stdout.lines().size
     seen = output("digest")
     expect digests.find(seen) is some(kept) and confirmed <= kept <= confirmed + 1
 
     // What a reader has been told can't be taken back by a later power cut.
     power_loss()
     expect output("digest") == seen
-    expect run_command("film session", input: "digest").stdout == seen
+    expect run_command("film session", input: "digest\n").stdout == seen
   })
 }
 
 test "a simulated crash replays to the same digest, and leaves the show alone" with scenarios {
   with_show(() => {
     ripple = "ripple a c --power 0.1"
-    lines = [
+    lines: List<Text> = [
       "adjust b --power 0.2",
       "digest",
       "crash",
@@ -413,7 +413,7 @@ test "a simulated crash replays to the same digest, and leaves the show alone" w
       ripple,
       "digest",
     ]
-    result = run_command("film session", input: lines.join("\n"))
+    result = run_command("film session", input: script_of(lines))
     expect result.exit_code == 0 and result.stderr == ""
     printed = result.stdout.lines()
     (before, after) = (printed[1], printed[7])
@@ -425,7 +425,7 @@ test "a simulated crash replays to the same digest, and leaves the show alone" w
       before,
       "ripple 1 touched 3 shots",
     ]
-    expect run_command("film session", input: "crash list")
+    expect run_command("film session", input: "crash list\n")
       == CommandResult { exit_code: 1, stderr: "grades: line 1: only a change can follow crash\n" }
   })
 }

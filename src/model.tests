@@ -1,6 +1,7 @@
 // Compares the whole program with a plain model of the spec, across power cuts. The model shares no
 // code with the program.
 import server/scenarios { power_loss, run_command }
+import ./helpers { script_of }
 import ./main
 
 type ShotNumber = Int where 0 <= it <= 3  // The show has three shots, so 3 is unknown.
@@ -195,7 +196,7 @@ test "every version, and every answer, matches a plain model" (
   set_time_limit(120s)
   scenarios.run(main.main, autostart: false, () => {
     _ = run_command("film init {declared.options}")
-    _ = run_command("film session", input: "add s0\nadd s1\nadd s2")
+    _ = run_command("film session", input: "add s0\nadd s1\nadd s2\n")
     added = Version { grade: [1.0, 1.0, 1.0, 0.0, 0.0, 0.0, 1.0, 1.0, 1.0, 1.0], origin: "added" }
     var model = Model { declared, shots: List.filled(3, [added]) }
     for steps in [first, second] {
@@ -205,7 +206,7 @@ test "every version, and every answer, matches a plain model" (
         receipts.push(model.receipt(step))
       }
 
-      result = run_command("film session", input: steps.map(step => step.command()).join("\n"))
+      result = run_command("film session", input: script_of(steps.map(step => step.command())))
       expect result.stdout == receipts.join("")
       expect result.exit_code == if receipts.size == steps.size { 0 } else { 1 }
       power_loss()
