@@ -22,5 +22,14 @@ pub fn with_show(scene: fn()) {
   })
 }
 
+// Runs a test on two shows that are alike, in the folders "film" and "twin".
+pub fn with_twins(scene: fn()) {
+  with_show(() => {
+    _ = run_command("twin init")
+    _ = run_command("twin session", input: "add a\nadd b\nadd c\n")
+    scene()
+  })
+}
+
 // Returns a session's input, in which every line has its newline.
 pub fn script_of(lines: [Text]) -> Text { lines.map(line => "{line}\n").join("") }

@@ -1,15 +1,6 @@
 // A session reads a line as the command line reads the same words.
 import server/scenarios { CommandResult, run_command }
-import ./helpers { output, with_show }
-
-// Runs a test on two shows that are alike, in the folders "film" and "twin".
-fn with_twins(scene: fn()) {
-  with_show(() => {
-    _ = run_command("twin init")
-    _ = run_command("twin session", input: "add a\nadd b\nadd c\n")
-    scene()
-  })
-}
+import ./helpers { output, with_show, with_twins }
 
 // Gives the words to one show as a command line, and to its twin as a session's line. Checks that
 // they did the same, and returns what each printed to standard error.

@@ -1,6 +1,6 @@
 // Where a session stops: at the end of its input, wherever that comes.
 import server/scenarios { CommandResult, run_command }
-import ./helpers { output, with_show }
+import ./helpers { output, with_show, with_twins }
 
 test "half a line isn't saved as a grade" with scenarios {
   with_show(() => {
@@ -16,5 +16,49 @@ test "half a line isn't saved as a grade" with scenarios {
     }
 
     expect output("show d").starts_with("d v1 ")
+  })
+}
+
+table Line  | text: Str                        | is_skipped: Bool {
+  add       | "add café"                       | false
+  set       | "set a --slope 0.25 --power 1.5" | false
+  adjust    | "  adjust b --offset -0.125"     | false
+  ripple    | "ripple a c --saturation 0.75"   | false
+  revert    | "revert a 1"                     | false
+  question  | "show a 1 --bits"                | false
+  drill     | "crash adjust a --slope 0.25"    | false
+  help      | "help set"                       | false
+  refused   | "set a --power 15"               | false
+  malformed | "adjust a --slope x"             | false
+  comment   | " # set a --slope 3"             | true
+  blank     | " \t"                            | true
+}
+
+type Lines = List<Line> where it.size <= 4
+
+// The twin is only given the whole lines.
+test "input that's cut at any byte does just what its whole lines do" (
+  whole: Lines,
+  last: Line,
+  has_returns: Bool,
+) with scenarios {
+  set_time_limit(120s)
+  ending = if has_returns { "\r\n" } else { "\n" }
+  (start, rest) = (whole.map(line => "{line.text}{ending}").join(""), "{last.text}{ending}")
+  with_twins(() => {
+    for size in 0..rest.size {
+      part = rest.bytes[..size]
+      var expected = run_command("twin session", input: start)
+      if not last.is_skipped and not part.trim().is_empty() {
+        expected.exit_code = 1
+        expected.stderr.add(
+          "grades: line {whole.size + 1}: the line has no newline, so it may have been cut short\n"
+        )
+      }
+
+      expect run_command("film session", input: concat([start, part])) == expected
+    }
+
+    expect output("digest") == run_command("twin digest").stdout
   })
 }
