@@ -6,9 +6,6 @@
   grades with no warning, and new changes reuse the lost version numbers. Only comparing digests
   shows it. A third file could note the log's length as each run ends, but every copy and restore
   would have to bring that file too.
-- **Should a session run a last line that has no newline?** It does, since scripts often end that
-  way. But if the program that feeds it dies partway through `--slope 0.25`, the session saves
-  `--slope 0.2` and exits with 0. Refusing such a line would stop that, and those scripts too.
 
 ## Rules that must always hold
 1. A change that I was told is saved survives any crash, and a change that the crash interrupted is
@@ -20,7 +17,7 @@
 6. No version of any shot has its power or saturation outside the show's bounds.
 7. A show that an earlier release wrote replays to the same bits and the same digest in every
    later one.
-8. A strict session runs nothing after a refused line.
+8. A session never runs part of a line, and a strict one runs nothing after a refused line.
 
 ## Other rules
 - Each show declares its bounds when it's created, and keeps them for good. The defaults are 0.1 to

@@ -1,5 +1,5 @@
 // Where a session stops: at the end of its input, wherever that comes.
-import server/scenarios { CommandResult, run_command }
+import server/scenarios { CommandResult, run_command, start_command }
 import ./helpers { output, with_show, with_twins }
 
 test "half a line isn't saved as a grade" with scenarios {
@@ -60,5 +60,24 @@ test "input that's cut at any byte does just what its whole lines do" (
     }
 
     expect output("digest") == run_command("twin digest").stdout
+  })
+}
+
+test "a line is run once its newline arrives, however it was split" with scenarios {
+  with_show(() => {
+    session = start_command("film session")
+    session.type_text("set a --slope 0.2")
+    expect session.wait_for_exit(1s) is none and session.stdout() == ""
+    session.type_text("5\n")
+    session.close_input()
+    expect session.wait_for_exit(1s) == 0 and session.stdout().starts_with("a v2 slope 0.25,")
+  })
+}
+
+test "a byte-order mark is skipped only at the start of the input" with scenarios {
+  with_show(() => {
+    result = run_command("film session", input: "\u{feff}add d\n\u{feff}add e\n")
+    expect result.stdout.lines().size == 1 and result.stdout.starts_with("d v1 ")
+    expect result.stderr.starts_with("grades: line 2: unknown command")
   })
 }

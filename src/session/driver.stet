@@ -3,6 +3,7 @@ pub module
 
 import error
 import io
+import streams { LineReader, LineTooLong }
 import system
 import ledger/drills { Recovery }
 import ledger/show { Change, Refusal, is_allowed }
@@ -13,6 +14,7 @@ import ./steps { Refused, asks_for, step_for }
 
 const exit_refused: u8 = 1
 const exit_failed: u8 = 3
+const byte_order_mark = "\u{feff}"
 
 type OutputLost { reason: io.Error }
 type DrillFailed {}
@@ -74,18 +76,33 @@ fn run_session(folder: Path) -> u8 {
     not (run_line failed DrillFailed(_)) and not (run_line failed OutputLost(_))
   }
 
-  var ledger = store.open(folder), line_number = 0, exit_code: u8 = 0
-  io.each_stdin_line(line => {
-    line_number += 1
-    run_line(edit ledger, folder, line) catch Refused(refused) {
-      exit_code = complain(exit_refused, "line {line_number}: {refused.message}")
+  var ledger = store.open(folder), exit_code: u8 = 0
+  var input = LineReader.new(system.no_limit)
+  while next_line(edit input) {
+    run_line(edit ledger, folder, current_line(input)) catch Refused(refused) {
+      exit_code = complain(exit_refused, "line {input.number}: {refused.message}")
     }
-  })
+  }
 
   exit_code
 }
 
+fn next_line(edit input: LineReader) -> Bool {
+  input.next(() => io.read_stdin_chunk()) catch LineTooLong(_) { panic("lines have no limit") }
+}
+
+// Keeps the line's ending, which is the only sign that all of it arrived.
+fn current_line(input: LineReader) -> [u8] {
+  line = input.line_with_ending()
+  if input.number == 1 { line.strip_prefix(byte_order_mark) else line } else { line }
+}
+
 fn run_line(edit ledger: Ledger, folder: Path, line: [u8]) {
+  // A line that has lost its end is never run, or even read as a command.
+  claim if line.last() != '\n' {
+    parse never called and perform never called and drills.crash never called and print never called
+  }
+
   // A session never goes on after a simulated crash has given other grades.
   claim if succeeds or fails Refused(_) {
     every drills.crash(_, _) returned recovery { recovery.outcome is not :different }
@@ -103,6 +120,9 @@ fn run_line(edit ledger: Ledger, folder: Path, line: [u8]) {
   claim if succeeds and parse returned some(_) { (perform called) != (crash_during called) }
 
   if line.trim().is_empty() or line.trim().starts_with("#") { return }
+  if not line.ends_with("\n") {
+    fail Refused { message: "the line has no newline, so it may have been cut short" }
+  }
 
   text = line.utf8() else fail Refused { message: "the line isn't UTF-8" }
   words = text.words().list()
