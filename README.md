@@ -44,6 +44,10 @@ END
 Every line has to end with a newline. A last line without one may have been cut short, so it's
 refused and not run, unless it's blank or a comment.
 
+A session reports a refused or malformed line, carries on, and exits with 1. In a script, use
+`session --strict`, which stops at that line, so that no later one works on a version that you
+didn't mean. The earlier changes stay saved.
+
 The exit code is 1 if a command was refused, 2 for a malformed command line, and 3 if the disk or
 the output failed, the log is damaged or in use, or a simulated crash gave other grades.
 [NOTES.md](NOTES.md) has the choices that were made where the spec is silent.

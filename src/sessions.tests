@@ -1,6 +1,6 @@
-// Where a session stops: at the end of its input, wherever that comes.
+// Where a session stops: at the end of its input, wherever that comes, or at a refused line.
 import server/scenarios { CommandResult, run_command, start_command }
-import ./helpers { output, with_show, with_twins }
+import ./helpers { output, script_of, with_show, with_twins }
 
 test "half a line isn't saved as a grade" with scenarios {
   with_show(() => {
@@ -79,5 +79,72 @@ test "a byte-order mark is skipped only at the start of the input" with scenario
     result = run_command("film session", input: "\u{feff}add d\n\u{feff}add e\n")
     expect result.stdout.lines().size == 1 and result.stdout.starts_with("d v1 ")
     expect result.stderr.starts_with("grades: line 2: unknown command")
+  })
+}
+
+test "a strict session stops at a refused line, and a plain one carries on" with scenarios {
+  with_show(() => {
+    second = "a v2 slope 2,2,2 offset 0,0,0 power 1,1,1 saturation 1\n"
+    too_high = "a would have a power outside 0.1 to 4, so nothing was changed\n"
+    expect run_strict("set a --slope 2\nset a --power 5\nset a --slope 3\nrevert a 1\n")
+      == CommandResult { exit_code: 1, stdout: second, stderr: "grades: line 2: {too_high}" }
+
+    malformed = run_strict("# reel 1\n\nshow a\nadjust a --slope x\nadd d\n")
+    expect malformed.exit_code == 1 and malformed.stdout == second
+    expect malformed.stderr.starts_with("grades: line 4: --slope ")
+
+    expect run_command("film session", input: "set a --power 5\nadd d\n") == CommandResult {
+      exit_code: 1,
+      stdout: "d v1 slope 1,1,1 offset 0,0,0 power 1,1,1 saturation 1\n",
+      stderr: "grades: line 1: {too_high}",
+    }
+
+    expect run_strict("ripple a b --offset 0.25\nlist\n") == CommandResult {
+      exit_code: 0,
+      stdout: """
+        ripple 1 touched 2 shots
+        a v3 slope 2,2,2 offset 0.25,0.25,0.25 power 1,1,1 saturation 1
+        b v2 slope 1,1,1 offset 0.25,0.25,0.25 power 1,1,1 saturation 1
+        c v1 slope 1,1,1 offset 0,0,0 power 1,1,1 saturation 1
+        d v1 slope 1,1,1 offset 0,0,0 power 1,1,1 saturation 1
+
+        """,
+    }
+
+    expect run_strict("show a 1") == CommandResult {
+      exit_code: 1,
+      stderr: "grades: line 1: the line has no newline, so it may have been cut short\n",
+    }
+  })
+}
+
+fn run_strict(input: Str) -> CommandResult { run_command("film session --strict", input) }
+
+test "a strict session stops without waiting for the rest of its input" with scenarios {
+  refused: List<u8> = each(concat(["crash set a --power 5"]), concat(["session"]), [0xff])
+  with_show(() => {
+    session = start_command("film session --strict")
+    session.type_bytes(concat(["add d\n", refused, "\nadd e\n"]))
+    expect session.wait_for_exit(1s) == 1 and session.stderr().starts_with("grades: line 2: ")
+    expect output("list").lines().size == 4
+  })
+}
+
+// The twin takes a line at a time, until one is refused.
+test "a strict session does just what its lines do, up to the first that's refused" (
+  lines: List<Line>,
+) with scenarios {
+  with_twins(() => {
+    var expected = CommandResult { exit_code: 0 }
+    for index, line in lines {
+      result = run_command("twin session", input: "{line.text}\n")
+      expected.exit_code = result.exit_code
+      expected.stdout.add(result.stdout)
+      expected.stderr.add(result.stderr.replace("line 1:", "line {index + 1}:"))
+      if result.exit_code != 0 { break }
+    }
+
+    expect run_strict(script_of(lines.map(line => "{line.text}"))) == expected
+    expect output("digest") == run_command("twin digest").stdout
   })
 }

@@ -20,14 +20,15 @@ pub type Command =
   | compare(shot: Text, left: Int, right: Int, Style)  // print two versions of a shot side by side
   | touched(ripple: Int)  // print the shots that a ripple touched
   | digest  // print a checksum of every version of every shot
-  | session  // run lines of standard input: commands, or `crash [CHANGE]` to simulate one
+  // run lines of standard input: commands, or `crash [CHANGE]` to simulate one
+  | session(Strictness)
 
 pub Command is cli.Cli
 
 pub fn Command.writes(self) -> Bool {
   match self {
-    :init(_) | :add(_) | :set(_, _) | :adjust(_, _) | :ripple(_, _, _) | :revert(_, _) | :session =>
-      true
+    :init(_) | :session(_) => true
+    :add(_) | :set(_, _) | :adjust(_, _) | :ripple(_, _, _) | :revert(_, _) => true
     :show(_, _, _) | :list(_) | :history(_, _) | :compare(_, _, _, _) | :touched(_) | :digest =>
       false
   }
@@ -44,7 +45,7 @@ pub fn parse(words: [Str]) -> Command {
 }
 
 // The options that take no value, and so can be repeated.
-const flags: List<Text> = ["--bits"]
+const flags: List<Text> = ["--bits", "--strict"]
 
 // Returns the position of the first word that gives an option a second value.
 fn find_repeat(words: [Str]) -> Int? {
@@ -133,6 +134,12 @@ pub data Style {
 }
 
 pub Style is cli.Cli
+
+pub data Strictness {
+  strict: Bool,  // stop at the first line that's refused or malformed
+}
+
+pub Strictness is cli.Cli
 
 pub data Channels { color: Rgb }
 

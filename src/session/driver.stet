@@ -47,18 +47,22 @@ fn dispatch(folder: Path, command: Command) -> u8 {
 
   // A change on the command line is performed once, as it was given, before anything is printed.
   claim before perform(_, performed) {
-    command is :session
+    command is :session(_)
       or (identical(performed, command) and perform never called and print never called)
   }
 
-  claim if succeeds and command.writes() and command is not (:init(_) | :session) {
+  claim if succeeds and command.writes() and command is not (:init(_) | :session(_)) {
     perform returned _
+  }
+
+  claim before run_session(_, is_strict) {
+    command is :session(strictness) and is_strict == strictness.strict
   }
 
   if command is :init(declaration) {
     store.create(folder, declaration.bounds())
-  } else if command is :session {
-    return run_session(folder)
+  } else if command is :session(strictness) {
+    return run_session(folder, is_strict: strictness.strict)
   } else if command.writes() {
     var ledger = store.open(folder)
     perform(edit ledger, command)
@@ -70,17 +74,20 @@ fn dispatch(folder: Path, command: Command) -> u8 {
   0
 }
 
-// A mistake in one line doesn't end the session, but a failure of the disk does.
-fn run_session(folder: Path) -> u8 {
+// A mistake in one line only ends a strict session, but a failure of the disk ends any.
+fn run_session(folder: Path, is_strict: Bool) -> u8 {
   claim before run_line(_, _, _) {
     not (run_line failed DrillFailed(_)) and not (run_line failed OutputLost(_))
   }
+
+  claim before run_line(_, _, _) { not (is_strict and run_line failed Refused(_)) }
 
   var ledger = store.open(folder), exit_code: u8 = 0
   var input = LineReader.new(system.no_limit)
   while next_line(edit input) {
     run_line(edit ledger, folder, current_line(input)) catch Refused(refused) {
       exit_code = complain(exit_refused, "line {input.number}: {refused.message}")
+      if is_strict { break }
     }
   }
 

@@ -28,7 +28,7 @@ pub fn step_for(show: Show, command: Command) -> Step {
 
   match command {
     :init(_) => fail Refused { message: "the show already exists" }
-    :session => fail Refused { message: "this is already a session" }
+    :session(_) => fail Refused { message: "this is already a session" }
     :add(name) => checked(show, :add(name))
     :set(name, controls) => {
       at = position(show, name)
