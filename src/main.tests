@@ -481,3 +481,17 @@ test "a damaged log is reported, and isn't taken for a shorter show or for none"
     }
   })
 }
+
+test "a question names the file that's missing, whichever one holds the log" with scenarios {
+  (name, has_moved) = (each("grades.0", "grades.1"), each(false, true))
+  with_show(() => {
+    if has_moved {
+      tear_log()
+      _ = output("session")
+    }
+
+    remove_file("film/{name}")
+    expect run_command("film show a")
+      == CommandResult { exit_code: 3, stderr: "grades: the show's file {name} is missing\n" }
+  })
+}

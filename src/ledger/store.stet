@@ -13,7 +13,7 @@ import ./show { Change, Show, has_effect, is_allowed, keeps_history }
 const log_name = "grades"
 internal const log_files: List<Text> = ["{log_name}.0", "{log_name}.1"]
 
-pub type OpenError = no_show | show_exists
+pub type OpenError = no_show | show_exists | missing_file(name: Text)
 
 // A show that's open for changes. It keeps other writers out until it's dropped.
 pub unique type Ledger { pub readonly show: Show, log: wal.BlockingLog }
@@ -50,7 +50,12 @@ pub fn read(folder: Path) -> Show {
     max_attempts: 10,
     first_delay: 5ms,
   ) catch e {
-    if e.cause is :missing and not has_log(folder) { fail OpenError.no_show }
+    if e.cause is not :missing { fail e }
+    if not has_log(folder) { fail OpenError.no_show }
+    for name in log_files {
+      if not io.exists("{folder}/{name}") { fail OpenError.missing_file(name) }
+    }
+
     fail e
   }
 

@@ -29,6 +29,7 @@ pub fn run(folder: Path, command: Command) -> u8 {
       Refused(refused) => complain(exit_refused, refused.message)
       OpenError(:no_show) => complain(exit_refused, "there's no show there. Start one with init")
       OpenError(:show_exists) => complain(exit_refused, "the show already exists")
+      OpenError(:missing_file(name)) => complain(exit_failed, "the show's file {name} is missing")
       OutputLost(lost) =>
         complain(exit_failed, "the command was done, but its output was lost: {lost.reason}")
       DrillFailed(_) => complain(exit_failed, "the log doesn't replay to this session's grades")
