@@ -1,5 +1,5 @@
 // What the tests of the whole program share.
-import server/scenarios { CommandResult, run_command }
+import server/scenarios { CommandResult, read_file_bytes, run_command, write_file }
 import ./main
 
 // Runs a command on the show in the folder "film", and returns what it printed.
@@ -33,3 +33,11 @@ pub fn with_twins(scene: fn()) {
 
 // Returns a session's input, in which every line has its newline.
 pub fn script_of(lines: [Text]) -> Text { lines.map(line => "{line}\n").join("") }
+
+// Tears the mark that follows the last record, so that the next writer moves the log to grades.1.
+pub fn tear_log() {
+  var log = read_file_bytes("film/grades.0") else panic("the show has no log")
+  end = log.find_last('\n') else panic("the log has no record")
+  log[end] = 0
+  write_file("film/grades.0", log)
+}

@@ -1,6 +1,8 @@
 // A show that has lost a change from a finished run is refused, and one that only crashed opens.
-import server/scenarios { read_file_bytes, run_command, write_file }
-import ./helpers { output, with_show }
+import server/scenarios {
+  becomes_true, power_loss, read_file_bytes, remove_file, run_command, start_command, write_file,
+}
+import ./helpers { output, tear_log, with_show }
 
 const every_command: List<Text> = [
   "show a",
@@ -47,5 +49,98 @@ test "a half-finished copy doesn't give old grades" with scenarios {
     write_file("film/grades.1", spare)
     expect output("show a").starts_with("a v101 ")
     expect output("adjust a --slope 0.01").starts_with("a v102 ")
+  })
+}
+
+// Each of these changes the show.
+table Run      | is_finished: Bool {
+  command      | true
+  session      | true
+  refused_line | true
+  strict_stop  | true
+  unended_line | true
+  killed       | false
+  power_cut    | false
+}
+
+fn Run.perform(self) {
+  change = "ripple a c --slope 0.1"
+  match self {
+    :command => { _ = output(change) }
+    :session => expect run_command("film session", "{change}\n{change}\nlist\n").exit_code == 0
+    :refused_line => expect run_command("film session", "add a\n{change}\nadd a\n").exit_code == 1
+    :strict_stop => expect run_command("film session --strict", "{change}\nadd a\n").exit_code == 1
+    :unended_line => expect run_command("film session", "{change}\n{change}").exit_code == 1
+    :killed | :power_cut => {
+      session = start_command("film session")
+      session.type_text("{change}\n")
+      expect becomes_true(1s, () => session.stdout() != "")
+      if self is :killed { session.signal(:kill) } else { power_loss() }
+      expect becomes_true(1s, () => session.exit_code() is not none)
+    }
+  }
+}
+
+type Runs = List<Run> where it.size <= 6
+type Distance = Int where 0 <= it <= 1500  // in bytes, back from the end of what a file holds
+type Loss = cut(Distance) | zeroed(Distance) | removed | stale(run: u8)
+
+data LogFiles { first: List<u8>, second: List<u8> }
+
+fn log_files() -> LogFiles {
+  LogFiles { first: contents("grades.0"), second: contents("grades.1") }
+}
+
+// Harms both of the log's files, or just the larger one, which holds the log.
+fn Loss.inflict(self, earlier: [LogFiles], harms_both: Bool) {
+  now = log_files()
+  for (name, is_first) in [("grades.0", true), ("grades.1", false)] {
+    if not harms_both and is_first != (now.first.size > now.second.size) { continue }
+    file = contents(name)
+    end = (file.find_last('\n') else panic("the file has no line")) + 1
+    match self {
+      :cut(distance) => write_file("film/{name}", file[..max(end - distance, 0)])
+      :zeroed(distance) => write_file("film/{name}", zeroed(file, max(end - distance, 0)))
+      :removed => remove_file("film/{name}")
+      :stale(run) => {
+        then = earlier[Int(run) % earlier.size]
+        write_file("film/{name}", if is_first { then.first } else { then.second })
+      }
+    }
+  }
+}
+
+test "whatever the log loses, no answer lacks a change from a finished run" (
+  has_moved: Bool,
+  runs: Runs,
+  loss: Loss,
+  harms_both: Bool,
+) with scenarios {
+  set_time_limit(120s)
+  with_show(() => {
+    var earlier: List<LogFiles> = [log_files()]
+    if has_moved { tear_log() }
+
+    // The digests from the end of the last finished run onward.
+    var allowed: List<Text> = [output("digest")]
+    for run in runs {
+      earlier.push(log_files())
+      run.perform()
+      if run.is_finished { allowed.clear() }
+      allowed.push(output("digest"))
+    }
+
+    whole = log_files()
+    loss.inflict(earlier, harms_both)
+    for command in ["digest", "session", "init", "digest"] {
+      result = run_command("film {command}", input: "digest\n")
+      expect (result.exit_code == 3 and result.stdout == "")
+        or (result.exit_code == 0 and allowed.has(result.stdout))
+        or (command == "init" and result.stderr == "grades: the show already exists\n")
+    }
+
+    write_file("film/grades.0", whole.first)
+    write_file("film/grades.1", whole.second)
+    expect output("digest") == allowed[allowed.size - 1]
   })
 }

@@ -3,7 +3,7 @@ import server/scenarios {
   CommandResult, becomes_true, check_all_or_nothing, check_concurrent, main_host, power_loss,
   read_file_bytes, remove_file, write_file, run_command, set_disk_fault, start_command,
 }
-import ./helpers { expect_refusal, output, script_of, with_show }
+import ./helpers { expect_refusal, output, script_of, tear_log, with_show }
 
 test "a shot is set, adjusted, rippled and reverted" with scenarios {
   with_show(() => {
@@ -259,14 +259,6 @@ test "two commands at once act as if one ran after the other" with scenarios {
   with_show(() => check_concurrent(first.command, second.command, reads: whole_show, busy: [
     "in use",
   ]))
-}
-
-// Tears the mark that follows the last record, so that the next writer moves the log to grades.1.
-fn tear_log() {
-  var log = read_file_bytes("film/grades.0") else panic("the show has no log")
-  end = log.find_last('\n') else panic("the log has no record")
-  log[end] = 0
-  write_file("film/grades.0", log)
 }
 
 test "a question isn't turned away by a change, even one that repairs the log" with scenarios {
