@@ -1,11 +1,7 @@
 # Notes
 
 ## Open questions about the spec
-- **Should a copy that has lost its end be refused?** It opens without those changes, as a log that
-  a crash cut short does, and so does one whose last record is damaged. Questions then give older
-  grades with no warning, and new changes reuse the lost version numbers. Only comparing digests
-  shows it. A third file could note the log's length as each run ends, but every copy and restore
-  would have to bring that file too.
+None.
 
 ## Rules that must always hold
 1. A change that I was told is saved survives any crash, and a change that the crash interrupted is
@@ -18,6 +14,8 @@
 7. A show that an earlier release wrote replays to the same bits and the same digest in every
    later one.
 8. A session never runs part of a line, and a strict one runs nothing after a refused line.
+9. A show that has lost a change from a finished run is refused, within the limits that README.md
+   gives, and one that only crashed always opens.
 
 ## Other rules
 - Each show declares its bounds when it's created, and keeps them for good. The defaults are 0.1 to
@@ -52,7 +50,13 @@
 - A simulated crash copies the log to $TMPDIR, or /tmp. If it can't, the session stops. A session
   that's killed during one leaves the copy there.
 - Damage to a record that has a whole one after it is reported, and the show doesn't open.
-- Copy both of a show's files, though only one holds the log at a time. If that one is lost, the
-  show doesn't open. If the other is, questions fail until a change or a session has replaced it.
+- A run is finished if it exits with 0, or with 1 for refused lines. If it changed the show, as
+  `init` does, it first saves extent.grades, once. If it can't, it exits with 3 and its changes stand.
+- A show whose extent.grades is damaged is refused as incomplete, even if its log is whole.
+- A command that would change an incomplete show may repair the log's torn end before it refuses.
+- Only one of grades.0 and grades.1 holds the log at a time. If that one is lost, the show doesn't
+  open. If the other is, questions fail until a change or a session has replaced it.
   Either way, a question names the file that's missing.
 - A show's files, grades.0 and grades.1, start out readable only by their owner.
+  extent.grades takes the permissions of grades.0 each time it's saved, and saving it needs
+  permission to write in the folder.

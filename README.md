@@ -49,12 +49,33 @@ A session reports a refused or malformed line, carries on, and exits with 1. In 
 didn't mean. The earlier changes stay saved.
 
 The exit code is 1 if a command was refused, 2 for a malformed command line, and 3 if the disk or
-the output failed, the log is damaged or in use, or a simulated crash gave other grades.
-[NOTES.md](NOTES.md) has the choices that were made where the spec is silent.
+the output failed, the show is damaged, incomplete or in use, or a simulated crash gave other
+grades. [NOTES.md](NOTES.md) has the choices that were made where the spec is silent.
 
 Questions are answered while a session is open, and may see a change that it's still saving. If the
 disk then refuses that change, it's taken back, and the next one gets its version number. So a grade
 is only final once the run that made it has confirmed it.
+
+## Copying a show
+
+**Copy the whole folder.** The log is in grades.0 and grades.1, and extent.grades says how far it had
+got when the last run that changed the show finished. If a copy's log lacks any change up to there,
+every command exits with 3 and says that the show is incomplete, or that its log is damaged or
+missing. That lasts until you copy the whole folder again. Have extent.grades copied first, as it is
+by a tool that goes in order of name.
+
+These losses still go unnoticed, so compare digests when it matters:
+
+- Any from a folder with no extent.grades, such as a copy that stopped before it got to that file.
+  An earlier release's show has none until its next change.
+- Changes made since the last run that changed the show and finished: by a session that's still
+  open, a run that was killed or exited with 3, or an earlier release. The next such run covers them.
+- Those that an older extent.grades doesn't cover, as when the whole folder is an older copy.
+
+If there's no better copy, **accept the loss by deleting extent.grades.** The show then opens with
+the changes that are whole, unless its log is damaged too, and is protected again from its next
+change. New changes reuse the lost version numbers, so replace every other copy, and check what was
+rendered from them.
 
 ## What's proved
 
@@ -97,8 +118,9 @@ checked as the program runs, and one that failed would stop it with exit code 10
 - That a show from an earlier release keeps its bits. The proof of replay is about one release, so
   the logs in [test/kept](test/kept/README.md) are replayed by each new one.
 - That a damaged record is noticed. One of those logs has a bit flipped in every byte of its
-  changes. A log that's cut short is **not** noticed: it opens with the changes that are whole, so
-  compare digests after copying a show.
+  changes.
+- That a show that has lost a change from a finished run is refused, and that no crash, failed write
+  or question beside a writer causes that refusal.
 - That `init` leaves an existing show alone.
 - Reading commands, and that a session reads a line as the command line reads the same words.
 - That a question is answered about the right shot, version or ripple, and all that's printed,

@@ -3,6 +3,7 @@ import server/scenarios {
   becomes_true, power_loss, read_file_bytes, remove_file, run_command, start_command, write_file,
 }
 import ./helpers { output, tear_log, with_show }
+import ./main
 
 const every_command: List<Text> = [
   "show a",
@@ -87,6 +88,11 @@ type Loss = cut(Distance) | zeroed(Distance) | removed | stale(run: u8)
 
 data LogFiles { first: List<u8>, second: List<u8> }
 
+fn LogFiles.restore(self) {
+  write_file("film/grades.0", @first)
+  write_file("film/grades.1", @second)
+}
+
 fn log_files() -> LogFiles {
   LogFiles { first: contents("grades.0"), second: contents("grades.1") }
 }
@@ -139,8 +145,34 @@ test "whatever the log loses, no answer lacks a change from a finished run" (
         or (command == "init" and result.stderr == "grades: the show already exists\n")
     }
 
-    write_file("film/grades.0", whole.first)
-    write_file("film/grades.1", whole.second)
+    whole.restore()
     expect output("digest") == allowed[allowed.size - 1]
+  })
+}
+
+test "whatever fails, the show opens, and a run that finishes protects its changes" with scenarios {
+  (command, finished_code) = each(("adjust a --slope 1", 0), ("session", 1))
+  with_show(() => {
+    before = log_files()
+    result = simulate(() => run_command("film {command}", input: "add d\nadd a\nadd e\n"))
+    _ = output("digest")
+    power_loss()
+    _ = output("digest")
+    if result.exit_code == finished_code {
+      before.restore()
+      expect run_command("film digest").stderr.contains("incomplete")
+    }
+  })
+}
+
+test "whatever fails, an init that finishes protects its bounds" with scenarios {
+  scenarios.run(main.main, autostart: false, () => {
+    result = simulate(() => run_command("film init --power 0.5,2"))
+    power_loss()
+    expect not run_command("film list").stderr.contains("incomplete")
+    if result.exit_code == 0 {
+      write_file("film/grades.0", contents("grades.0")[..20])
+      expect_incomplete()
+    }
   })
 }

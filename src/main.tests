@@ -249,8 +249,11 @@ table Sample | command: Str {
   show       | "film show a"
 }
 
-// These differ after a recovery, so the tests compare what the show holds instead.
-const log_files: List<Text> = ["film/grades.0", "film/grades.1", "film/grades.torn"]
+// These differ after a recovery, so the tests compare what the show holds instead. A run that's
+// interrupted leaves the earlier extent, and losses.tests checks it for one that finishes.
+const show_files: List<Text> = [
+  "film/grades.0", "film/grades.1", "film/grades.torn", "film/extent.grades",
+]
 
 const whole_show: List<Text> = ["film list", "film digest"]
 
@@ -272,18 +275,16 @@ test "a question isn't turned away by a change, even one that repairs the log" w
 
 test "whatever fails, a change is made completely or not at all" with scenarios {
   sample = each(Sample.add, Sample.set, Sample.adjust, Sample.ripple, Sample.revert)
-  with_show(() => check_all_or_nothing(sample.command, reads: whole_show, ignored_files: [
-    "film/grades.0", "film/grades.1", "film/grades.torn",
-  ]))
+  with_show(
+    () => check_all_or_nothing(sample.command, reads: whole_show, ignored_files: show_files)
+  )
 }
 
 test "whatever fails, a show is started or can be started again" with scenarios {
   scenarios.run(
     main,
     autostart: false,
-    () => check_all_or_nothing("film init", reads: whole_show, ignored_files: [
-      "film/grades.0", "film/grades.1", "film/grades.torn",
-    ]),
+    () => check_all_or_nothing("film init", reads: whole_show, ignored_files: show_files),
   )
 }
 

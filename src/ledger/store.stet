@@ -1,22 +1,37 @@
-// Keeps a show in a folder. The log is the only data, so it's never compacted: opening a show
-// replays all of it.
+// Keeps a show in a folder. The log has all of the data, so it's never compacted: opening a show
+// replays all of it. Beside it is the extent that it had when the last run that changed it
+// finished.
 pub module
 
 import backoff
 import bytes
 import io
+import json
 import grade/bounds { Bounds }
 import server/wal
+import ./extents { Extent, Replay }
 import ./records { Record }
 import ./show { Change, Show, has_effect, is_allowed, keeps_history }
 
 const log_name = "grades"
 internal const log_files: List<Text> = ["{log_name}.0", "{log_name}.1"]
 
-pub type OpenError = no_show | show_exists | missing_file(name: Text)
+// This sorts before the log's files, so a copy that goes by name has it before any of the log.
+pub const extent_file = "extent.grades"
+
+pub type OpenError = no_show | show_exists | missing_file(name: Text) | incomplete | damaged_extent
+
+// The run's changes are in the log, and the extent may still be the earlier one.
+pub data ExtentNotSaved { reason: io.Error }
 
 // A show that's open for changes. It keeps other writers out until it's dropped.
-pub unique type Ledger { pub readonly show: Show, log: wal.BlockingLog }
+pub unique type Ledger {
+  pub readonly show: Show,
+  log: wal.BlockingLog,
+  folder: io.Folder,  // It's held open as the log is, so the extent follows a folder that's moved.
+  extent: Extent,
+  has_changed: Bool = false,
+}
 
 // Starts a show with no shots. It also finishes a `create` that a crash interrupted.
 pub fn create(folder: Path, bounds: Bounds) {
@@ -26,26 +41,40 @@ pub fn create(folder: Path, bounds: Bounds) {
 
   claim if succeeds { wal.BlockingLog.append returned _ }
 
-  var replayed: Show? = none
-  var log = wal.open_blocking(folder, log_name, record => records.replay(edit replayed, record))
-  if replayed is not none { fail OpenError.show_exists }
-  log.append(bytes.encode(Record.declare(bounds)))
+  var replay = start_replay(folder)
+  var log = wal.open_blocking(folder, log_name, record => replay.add(record))
+  check_complete(replay)
+  if replay.show is not none { fail OpenError.show_exists }
+
+  opened = io.Folder.open_to_edit(folder)
+  declaration = bytes.encode(Record.declare(bounds))
+  log.append(declaration)
+  save_extent(opened, replay.extent.plus(declaration))
 }
 
 pub fn open(folder: Path) -> Ledger {
+  var replay = start_replay(folder)
+
   // Opening a log would create one, and a mistyped folder shouldn't get that.
   if not has_log(folder) { fail OpenError.no_show }
 
-  var replayed: Show? = none
-  log = wal.open_blocking(folder, log_name, record => records.replay(edit replayed, record))
-  Ledger { show: replayed else fail OpenError.no_show, log }
+  log = wal.open_blocking(folder, log_name, record => replay.add(record))
+  check_complete(replay)
+  Ledger {
+    show: take replay.show else fail OpenError.no_show,
+    log,
+    folder: io.Folder.open_to_edit(folder),
+    extent: replay.extent,
+  }
 }
 
 // Replays a show without locking or changing it, so this works while a session has it open.
 pub fn read(folder: Path) -> Show {
+  start = start_replay(folder)
+
   // A writer that opens the log can spoil a read that's under way.
-  replayed = backoff.retry(
-    () => read_once(folder),
+  replay = backoff.retry(
+    () => read_once(folder, start),
     should_retry: e => e.cause is :busy,
     max_attempts: 10,
     first_delay: 5ms,
@@ -59,19 +88,52 @@ pub fn read(folder: Path) -> Show {
     fail e
   }
 
+  check_complete(replay)
+
   // The last record may be one that its writer hasn't synced, and a power cut mustn't take back a
   // grade that the render farm has been given. Read-only media have nothing to sync.
   for name in log_files {
     io.sync("{folder}/{name}") catch io.Error { reason: :read_only | :unsupported, .. } {}
   }
 
-  replayed else fail OpenError.no_show
+  take replay.show else fail OpenError.no_show
 }
 
-fn read_once(folder: Path) -> Show? {
-  var replayed: Show? = none
-  wal.read(folder, log_name, record => records.replay(edit replayed, record))
-  replayed
+fn read_once(folder: Path, take start: Replay) -> Replay {
+  var replay = start
+  wal.read(folder, log_name, record => replay.add(record))
+  replay
+}
+
+// Loads the saved extent. That has to come before the log is read, as a writer may save a later
+// one.
+fn start_replay(folder: Path) -> Replay {
+  saved = io.read("{folder}/{extent_file}") catch io.Error { reason: :missing | :not_folder, .. } {
+    return Replay { awaited: none }  // An earlier release's show has no extent.
+  }
+
+  extent = json.decode_saved<Extent>(saved) catch _ { fail OpenError.damaged_extent }
+  if not has_log(folder) { fail OpenError.incomplete }
+  Replay { awaited: extent }
+}
+
+fn check_complete(replay: Replay) {
+  if replay.awaited is not none { fail OpenError.incomplete }
+}
+
+// Replaces the extent atomically, under the log's lock. Whoever may read the log has to read this
+// too, so it gets the log's permissions, which `io.save` wouldn't give it.
+fn save_extent(folder: io.Folder, extent: Extent) {
+  draft_name = "{extent_file}.new"
+  {
+    folder.remove(draft_name, durable: false)  // A crash may have left one.
+    draft = folder.create_new(draft_name, replacing: log_files[0])
+    draft.add(json.encode(extent))
+    draft.close()
+    folder.rename(draft_name, extent_file)
+  } catch reason {
+    fail ExtentNotSaved { reason }
+  }
 }
 
 // A `create` that was interrupted may leave an empty file, which isn't part of a show.
@@ -104,6 +166,15 @@ pub fn Ledger.record(edit self, change: Change) {
   }
 
   if @show.refusal(change) is some(reason) { fail reason }
-  @log.append(bytes.encode(Record.change(change)))
+  record = bytes.encode(Record.change(change))
+  @log.append(record)
+  @extent = @extent.plus(record)
+  @has_changed = true
   @show.apply(change)
+}
+
+// Ends a run. From then on, a log that lacks any of the changes so far is refused.
+pub fn Ledger.finish(take self) {
+  // Only an append shows that the records which were replayed are safe on the disk too.
+  if @has_changed { save_extent(@folder, @extent) }
 }

@@ -7,7 +7,7 @@ import streams { LineReader, LineTooLong }
 import system
 import ledger/drills { Recovery }
 import ledger/show { Change, Refusal, is_allowed }
-import ledger/store { Ledger, OpenError }
+import ledger/store { ExtentNotSaved, Ledger, OpenError }
 import ./commands { Command }
 import ./reports
 import ./steps { Refused, asks_for, step_for }
@@ -30,6 +30,14 @@ pub fn run(folder: Path, command: Command) -> u8 {
       OpenError(:no_show) => complain(exit_refused, "there's no show there. Start one with init")
       OpenError(:show_exists) => complain(exit_refused, "the show already exists")
       OpenError(:missing_file(name)) => complain(exit_failed, "the show's file {name} is missing")
+      OpenError(:incomplete) =>
+        complain(exit_failed, incomplete_text("its log has lost changes that were saved"))
+      OpenError(:damaged_extent) =>
+        complain(exit_failed, incomplete_text("its file {store.extent_file} is damaged"))
+      ExtentNotSaved(unsaved) => complain(
+        exit_failed,
+        "the command was done, but {store.extent_file} wasn't saved: {unsaved.reason}",
+      )
       OutputLost(lost) =>
         complain(exit_failed, "the command was done, but its output was lost: {lost.reason}")
       DrillFailed(_) => complain(exit_failed, "the log doesn't replay to this session's grades")
@@ -67,6 +75,7 @@ fn dispatch(folder: Path, command: Command) -> u8 {
   } else if command.writes() {
     var ledger = store.open(folder)
     perform(edit ledger, command)
+    ledger.finish()
   } else {
     :print(text) = step_for(store.read(folder), command) else panic("a query asked for a change")
     print(text)
@@ -92,6 +101,7 @@ fn run_session(folder: Path, is_strict: Bool) -> u8 {
     }
   }
 
+  ledger.finish()
   exit_code
 }
 
@@ -193,6 +203,10 @@ fn perform(edit ledger: Ledger, command: Command) {
 
 fn print(text: Str) {
   io.write_stdout(text) catch reason { fail OutputLost { reason } }
+}
+
+fn incomplete_text(reason: Str) -> Text {
+  "the show is incomplete: {reason}. Copy the whole folder again"
 }
 
 fn storage_text(failure: error.Error) -> Text {
