@@ -73,6 +73,16 @@ test "a kept show takes new changes, within the bounds that it declared" with sc
   })
 }
 
+// Later releases have to work out this same extent, or they'd refuse every show that has one.
+test "a kept show opens with its extent, and not once its last change is lost" with scenarios {
+  with_kept(:closed, () => {
+    write_file("film/extent.grades", `{"records":14,"checksum":2815569353}`)
+    expect output("digest") == Kept.closed.digest
+    write_file("film/grades.0", closed_log()[..record_ends[12]])
+    expect run_command("film digest").stderr.contains("incomplete")
+  })
+}
+
 test "the commands that made a kept show still give its bits" with scenarios {
   scenarios.run(main.main, autostart: false, () => {
     _ = output("init --power 0.25,3 --saturation 0.5,2")
@@ -99,7 +109,8 @@ fn closed_log() -> List<u8> {
   read_file_bytes("film/grades.0") else panic("the show has no log")
 }
 
-test "a log that's cut short anywhere has exactly the changes that are whole" with scenarios {
+test "with no extent, a log that's cut anywhere has exactly the changes that are whole"
+    with scenarios {
   with_kept(:closed, () => {
     (log, digests) = (closed_log(), digests_so_far())
     for size in record_ends[0]..1300 {

@@ -1,6 +1,7 @@
 // A show that has lost a change from a finished run is refused, and one that only crashed opens.
 import server/scenarios {
-  becomes_true, power_loss, read_file_bytes, remove_file, run_command, start_command, write_file,
+  check_concurrent, becomes_true, main_host, power_loss, read_file_bytes, remove_file, run_command,
+  start_command, write_file,
 }
 import ./helpers { output, tear_log, with_show }
 import ./main
@@ -174,5 +175,98 @@ test "whatever fails, an init that finishes protects its bounds" with scenarios 
       write_file("film/grades.0", contents("grades.0")[..20])
       expect_incomplete()
     }
+  })
+}
+
+test "a log with little or nothing left is refused, and isn't started afresh" with scenarios {
+  size: Int? = each(none, 20, 100)
+  with_show(() => {
+    if size is some(kept) {
+      write_file("film/grades.0", contents("grades.0")[..kept])
+    } else {
+      for name in ["grades.0", "grades.1"] { remove_file("film/{name}") }
+    }
+
+    expect_incomplete()
+  })
+}
+
+test "other changes don't make up for those that were lost" with scenarios {
+  with_show(() => {
+    before = log_files()
+    _ = output("set a --slope 2")
+    extent = contents("extent.grades")
+
+    // A copy takes changes of its own, and then a new copy over it stops after the extent.
+    before.restore()
+    remove_file("film/extent.grades")
+    for _ in 0..each(1, 2) { _ = output("set a --slope 3") }
+    write_file("film/extent.grades", extent)
+    expect_incomplete()
+  })
+}
+
+test "an extent that's cut, zeroed or altered at any byte is refused" with scenarios {
+  with_show(() => {
+    extent = contents("extent.grades")
+    for at in 0..extent.size {
+      var flipped = copy extent
+      flipped[at] ^= 1
+      for damaged in [copy extent[..at], zeroed(extent, at), flipped] {
+        write_file("film/extent.grades", damaged)
+        expect run_command("film list").stderr.contains("incomplete")
+      }
+    }
+
+    expect_incomplete()
+  })
+}
+
+test "deleting the extent accepts a loss, until the next change" with scenarios {
+  with_show(() => {
+    before = log_files()
+    _ = output("set a --slope 2")
+    before.restore()
+    expect_incomplete()
+
+    before.restore()
+    remove_file("film/extent.grades")
+    expect output("show a").starts_with("a v1 ")
+    expect run_command("film session", input: "list\nadd a\ncrash add d\n").exit_code == 1
+    expect read_file_bytes("film/extent.grades") is none
+
+    expect output("set a --slope 3").starts_with("a v2 slope 3,")
+    before.restore()
+    expect_incomplete()
+  })
+}
+
+test "a run that can't save the extent says so, and its changes stand" with scenarios {
+  with_show(() => {
+    session = start_command("film session")
+    session.type_text("add d\n")
+    expect becomes_true(1s, () => session.stdout() != "")
+    main_host().edit_disk(disk => { disk.failing_syncs = 1 })
+    session.close_input()
+    expect session.wait_for_exit(1m) == 3
+    expect session.stderr().starts_with("grades: the command was done, but extent.grades wasn't")
+
+    power_loss()
+    expect output("list").lines().size == 4
+    _ = output("add e")
+  })
+}
+
+test "runs at once never take each other's changes for a loss" with scenarios {
+  (first, second) = each(
+    ("film list", "film session"),
+    ("film session", "film list"),
+    ("film session", "film add e"),
+    ("film add e", "film session"),
+  )
+
+  with_show(() => {
+    input = "add d\n"
+    check_concurrent(first, second, ["film list"], ["in use"], input, input)
   })
 }

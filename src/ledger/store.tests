@@ -59,3 +59,11 @@ test "a reader gives no grades that it couldn't sync, unless the disk is read-on
   Disk.failing_syncs = 1
   expect read("show") fails io.Error { .. }
 }
+
+test "a run saves the extent once, however many changes it makes" {
+  create("show", bounds.usual)
+  var ledger = open("show")
+  for name in 0..20 { ledger.record(:add("{name}")) }
+  ledger.finish()
+  expect Disk.write_at.calls.count(call => call.args.data.contains("checksum")) == 2
+}
