@@ -96,6 +96,9 @@ These hold for a show, whatever changes it's given:
   The warning is only tested.
 - Only changes and bounds are added to the log.
 - Replaying the records of a show's bounds and changes, in order, gives that same show, bit for bit.
+- A replay of fewer records than an extent counts never reaches that extent, and a run adds a change
+  to its extent only once the log has accepted it. That the right extent is saved in
+  extent.grades, and is the one that a later run checks, is only tested.
 
 These hold for a command, once its words have been read:
 
@@ -105,6 +108,8 @@ These hold for a command, once its words have been read:
 - Nothing is printed to confirm a change until the log has accepted it.
 - `init` logs the bounds that it's given, and the usual ones for any that are left out.
 - A session doesn't go on to its next line once a simulated crash has reported other grades.
+- A strict session doesn't go on to its next line once one has been refused.
+- A line with no newline is never run. Splitting the input into lines is only tested.
 
 The proofs stop at the log's library, at the words that are typed and at the text that's printed.
 Checking a change and applying it in memory are proved not to panic. Elsewhere, indexes and sums are
@@ -134,7 +139,7 @@ checked as the program runs, and one that failed would stop it with exit code 10
 | Folder | Layer |
 |-|-|
 | src/grade | The arithmetic of grades, and their bounds |
-| src/ledger | The engine: shots and versions, the log, the digest and simulated crashes |
+| src/ledger | The engine: shots and versions, the log and its extent, the digest and simulated crashes |
 | src/session | The commands, and what they print |
 
 All versions are held in memory. A show with 3,000 shots, 100,000 changes and a million versions

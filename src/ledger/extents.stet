@@ -24,7 +24,26 @@ pub data Replay {
 
 // Replays the next record. Returns false for one that this program wouldn't have written there.
 pub fn Replay.add(edit self, record: [u8]) -> Bool {
+  claim @extent == (old @extent).plus(record)
+  claim @awaited == if old @awaited == @extent { none } else { old @awaited }
+
   @extent = @extent.plus(record)
   if @awaited == @extent { @awaited = none }
   records.replay(edit @show, record)
+}
+
+// A log with fewer records than the saved extent never reaches it. Nothing calls this, and it's a
+// function only because a claim can't edit a replay.
+pub fn short_log_is_noticed(saved: Extent, log: [List<u8>]) -> ProofOnly<Bool> {
+  claim if log.size < saved.records { result }
+
+  var replay = Replay { awaited: saved }
+  for at, record in log {
+    invariant replay.extent.records == at
+    invariant if at < saved.records { replay.awaited == saved }
+
+    _ = replay.add(record)
+  }
+
+  proof_only(replay.awaited is not none)
 }

@@ -39,7 +39,9 @@ pub fn create(folder: Path, bounds: Bounds) {
     encoded == bytes.encode(Record.declare(bounds))
   }
 
-  claim if succeeds { wal.BlockingLog.append returned _ }
+  claim before wal.BlockingLog.append(_, _) { check_complete returned _ }
+  claim before save_extent(_, _) { wal.BlockingLog.append returned _ }
+  claim if succeeds { wal.BlockingLog.append returned _ and save_extent returned _ }
 
   var replay = start_replay(folder)
   var log = wal.open_blocking(folder, log_name, record => replay.add(record))
@@ -53,6 +55,8 @@ pub fn create(folder: Path, bounds: Bounds) {
 }
 
 pub fn open(folder: Path) -> Ledger {
+  claim if succeeds { check_complete returned _ }
+
   var replay = start_replay(folder)
 
   // Opening a log would create one, and a mistyped folder shouldn't get that.
@@ -70,6 +74,8 @@ pub fn open(folder: Path) -> Ledger {
 
 // Replays a show without locking or changing it, so this works while a session has it open.
 pub fn read(folder: Path) -> Show {
+  claim if succeeds { check_complete returned _ }
+
   start = start_replay(folder)
 
   // A writer that opens the log can spoil a read that's under way.
@@ -118,6 +124,8 @@ fn start_replay(folder: Path) -> Replay {
 }
 
 fn check_complete(replay: Replay) {
+  claim succeeds == (replay.awaited is none)
+
   if replay.awaited is not none { fail OpenError.incomplete }
 }
 
@@ -165,6 +173,11 @@ pub fn Ledger.record(edit self, change: Change) {
     has_effect(old @show, change, @show) and keeps_history(old @show, @show)
   }
 
+  // The extent counts a change only once the log has it, so it's never ahead of the disk.
+  claim @extent
+    == if succeeds { (old @extent).plus(bytes.encode(Record.change(change))) } else { old @extent }
+  claim @has_changed == (succeeds or old @has_changed)
+
   if @show.refusal(change) is some(reason) { fail reason }
   record = bytes.encode(Record.change(change))
   @log.append(record)
@@ -175,6 +188,9 @@ pub fn Ledger.record(edit self, change: Change) {
 
 // Ends a run. From then on, a log that lacks any of the changes so far is refused.
 pub fn Ledger.finish(take self) {
+  claim before save_extent(_, saved) { old @has_changed and saved == old @extent }
+  claim if succeeds and old @has_changed { save_extent returned _ }
+
   // Only an append shows that the records which were replayed are safe on the disk too.
   if @has_changed { save_extent(@folder, @extent) }
 }

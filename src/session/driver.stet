@@ -64,6 +64,9 @@ fn dispatch(folder: Path, command: Command) -> u8 {
     perform returned _
   }
 
+  // A change doesn't end well until its loss would be noticed.
+  claim if succeeds and command.writes() and command is not :init(_) { Ledger.finish returned _ }
+
   claim before run_session(_, is_strict) {
     command is :session(strictness) and is_strict == strictness.strict
   }
@@ -91,6 +94,10 @@ fn run_session(folder: Path, is_strict: Bool) -> u8 {
   }
 
   claim before run_line(_, _, _) { not (is_strict and run_line failed Refused(_)) }
+
+  // It finishes even after a refused line, and no change comes later.
+  claim if succeeds { Ledger.finish returned _ }
+  claim before run_line(_, _, _) { Ledger.finish never called }
 
   var ledger = store.open(folder), exit_code: u8 = 0
   var input = LineReader.new(system.no_limit)
