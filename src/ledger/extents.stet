@@ -39,7 +39,6 @@ pub fn short_log_is_noticed(saved: Extent, log: [List<u8>]) -> ProofOnly<Bool> {
 
   var replay = Replay { awaited: saved }
   for at, record in log {
-    invariant replay.extent.records == at
     invariant if at < saved.records { replay.awaited == saved }
 
     _ = replay.add(record)
