@@ -51,12 +51,13 @@ None.
   that's killed during one leaves the copy there.
 - Damage to a record that has a whole one after it is reported, and the show doesn't open.
 - A run is finished if it exits with 0, or with 1 for refused lines. If it changed the show, as
-  `init` does, it first saves extent.grades, once. If it can't, it exits with 3 and its changes stand.
+  `init` does, it first saves extent.grades, once. If it can't, it exits with 3 and its changes
+  stand.
 - A show whose extent.grades is damaged is refused as incomplete, even if its log is whole.
 - A command that would change an incomplete show may repair the log's torn end before it refuses.
 - Only one of grades.0 and grades.1 holds the log at a time. If that one is lost, the show doesn't
-  open. If the other is, questions fail until a change or a session has replaced it.
-  Either way, a question names the file that's missing.
+  open. If the other is, questions fail until a change or a session has replaced it. Either way, a
+  question names the file that's missing.
 - A show's files, grades.0 and grades.1, start out readable only by their owner.
   extent.grades takes the permissions of grades.0 each time it's saved, and saving it needs
   permission to write in the folder.

@@ -58,18 +58,19 @@ is only final once the run that made it has confirmed it.
 
 ## Copying a show
 
-**Copy the whole folder.** The log is in grades.0 and grades.1, and extent.grades says how far it had
-got when the last run that changed the show finished. If a copy's log lacks any change up to there,
-every command exits with 3 and says that the show is incomplete, or that its log is damaged or
-missing. That lasts until you copy the whole folder again. Have extent.grades copied first, as it is
-by a tool that goes in order of name.
+**Copy the whole folder.** The log is in grades.0 and grades.1, and extent.grades says how far it
+had got when the last run that changed the show finished. If a copy's log lacks any change up to
+there, every command exits with 3 and says that the show is incomplete, or that its log is damaged
+or missing. That lasts until you copy the whole folder again. Have extent.grades copied first, as it
+is by a tool that goes in order of name.
 
 These losses still go unnoticed, so compare digests when it matters:
 
 - Any from a folder with no extent.grades, such as a copy that stopped before it got to that file.
   An earlier release's show has none until its next change.
 - Changes made since the last run that changed the show and finished: by a session that's still
-  open, a run that was killed or exited with 3, or an earlier release. The next such run covers them.
+  open, a run that was killed or exited with 3, or an earlier release. The next such run covers
+  them.
 - Those that an older extent.grades doesn't cover, as when the whole folder is an older copy.
 
 If there's no better copy, **accept the loss by deleting extent.grades.** The show then opens with
@@ -139,7 +140,7 @@ checked as the program runs, and one that failed would stop it with exit code 10
 | Folder | Layer |
 |-|-|
 | src/grade | The arithmetic of grades, and their bounds |
-| src/ledger | The engine: shots and versions, the log and its extent, the digest and simulated crashes |
+| src/ledger | The engine: shots, versions, the log, its extent, the digest and simulated crashes |
 | src/session | The commands, and what they print |
 
 All versions are held in memory. A show with 3,000 shots, 100,000 changes and a million versions
