@@ -16,6 +16,10 @@ None.
 8. A session never runs part of a line, and a strict one runs nothing after a refused line.
 9. A show that has lost a change from a finished run is refused, within the limits that README.md
    gives, and one that only crashed always opens.
+10. An export is exact or refused: any show that accepts it gets the same bits, and importing it
+    into its own show changes nothing.
+11. An import is there whole or not at all, through any crash, and alters no shot that it doesn't
+    name.
 
 ## Other rules
 - Each show declares its bounds when it's created, and keeps them for good. The defaults are 0.1 to
@@ -30,8 +34,8 @@ None.
   are two shots.
 - A shot starts at version 1, with a slope, power and saturation of 1 and an offset of 0. So
   declared bounds have to include 1.
-- Versions are numbered for each shot, and ripples for the whole show. Every accepted change adds a
-  version, even if no value moves.
+- Versions are numbered for each shot, and ripples for the whole show. Every accepted change but an
+  import adds a version, even if no value moves.
 - Slope and offset have no bounds, but have to stay finite.
 - Values are 64-bit floats, and are printed with the fewest digits that read back exactly. Sums
   round, so the opposite adjustment may not undo a change to the last bit. `revert` does.
@@ -61,3 +65,17 @@ None.
 - A show's files, grades.0 and grades.1, start out readable only by their owner.
   extent.grades takes the permissions of grades.0 each time it's saved, and saving it needs
   permission to write in the folder.
+- An export's range follows a ripple's rules, and giving only one end is malformed. A show with no
+  shots exports an empty collection. A slope or saturation of -0 isn't below 0, so it's exported.
+- An import reads its file as UTF-8, whatever encoding it declares. A namespace prefix that isn't
+  declared makes it ill-formed.
+- Description, InputDescription, ViewingDescription and MediaRef are ignored anywhere inside the
+  root, with all that they hold. Any other text that isn't in a value is refused.
+- A correction's nodes, and a node's values, can come in any order. A ColorDecision can hold any
+  number of corrections. An empty id counts as missing.
+- An import compares bits, so a shot with an offset of 0 gains a version from one of -0.
+- With `--add`, an id or an `--as` that `add` wouldn't take is refused with 1, unless the show
+  already has that shot.
+- An import that changes no shot isn't logged, and its run doesn't count as changing the show.
+  Simulating a crash during one gives the current grades both times.
+- FILE is found from the working folder. In a session its name can't have a space.
