@@ -20,6 +20,7 @@ pub type Command =
   | compare(shot: Text, left: Int, right: Int, Style)  // print two versions of a shot side by side
   | touched(ripple: Int)  // print the shots that a ripple touched
   | digest  // print a checksum of every version of every shot
+  | export(Selection)  // print every shot's grade as ASC CDL, or those from FIRST to LAST
   // run lines of standard input: commands, or `crash [CHANGE]` to simulate one
   | session(Strictness)
 
@@ -29,8 +30,8 @@ pub fn Command.writes(self) -> Bool {
   match self {
     :init(_) | :session(_) => true
     :add(_) | :set(_, _) | :adjust(_, _) | :ripple(_, _, _) | :revert(_, _) => true
-    :show(_, _, _) | :list(_) | :history(_, _) | :compare(_, _, _, _) | :touched(_) | :digest =>
-      false
+    :show(_, _, _) | :list(_) | :history(_, _) | :compare(_, _, _, _) | :touched(_) => false
+    :digest | :export(_) => false
   }
 }
 
@@ -134,6 +135,11 @@ pub data Style {
 }
 
 pub Style is cli.Cli
+
+pub data Selection { first: Text?, last: Text? }
+  where (first is none) == (last is none), "give both FIRST and LAST, or neither"
+
+pub Selection is cli.Cli { first as "FIRST", last as "LAST" }
 
 pub data Strictness {
   strict: Bool,  // stop at the first line that's refused or malformed

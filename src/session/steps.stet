@@ -1,8 +1,9 @@
 // Works out what a command means for a show, without changing the show or touching a file.
 import grade/cdl { Cdl, Rgb, no_change }
 import ledger/digest
-import ledger/show { Change, Refusal, Ripple, Show, is_allowed, latest }
-import ./commands { Channels, Command, Controls }
+import ledger/show { Change, Refusal, Ripple, Shot, Show, is_allowed, latest }
+import ./commands { Channels, Command, Controls, Selection }
+import ./exports
 import ./reports
 
 pub type Step = record(Change) | print(Text)
@@ -59,6 +60,20 @@ pub fn step_for(show: Show, command: Command) -> Step {
       :print(reports.ripple_report(show, number, touches))
     }
     :digest => :print("{digest.of(show)}\n")
+    :export(selection) => :print(exported(selected(show, selection)))
+  }
+}
+
+fn selected(show: Show, selection: Selection) -> [Shot] {
+  (some(from), some(to)) = (selection.first, selection.last) else return show.shots
+  (first, last) = (position(show, from), position(show, to))
+  if first > last { fail refused(show, :backward_range(first, last)) }
+  show.shots[first..last + 1]
+}
+
+fn exported(shots: [Shot]) -> Text {
+  exports.collection(shots) catch e {
+    fail Refused { message: "{e.shot} has {e.obstacle.description}, which ASC CDL can't hold" }
   }
 }
 

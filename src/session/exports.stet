@@ -1,0 +1,69 @@
+// Writes shots' current grades as an ASC CDL file.
+import xml
+import grade/cdl { Cdl, Rgb }
+import ledger/show { Shot }
+
+// What a shot has that the format can't hold.
+pub table Obstacle | description: Str {
+  slope            | "a slope below 0"
+  power            | "a power of 0 or less"
+  saturation       | "a saturation below 0"
+  forbidden_name   | "a name that XML forbids"
+}
+
+pub data Unexportable { shot: Text, obstacle: Obstacle }
+
+// Returns one ColorCorrectionCollection, or fails for the first shot that can't be in it.
+pub fn collection(shots: [Shot]) -> Text {
+  for shot in shots {
+    if obstacle(shot) is some(found) { fail Unexportable { shot: shot.name, obstacle: found } }
+  }
+
+  """
+    <?xml version="1.0" encoding="UTF-8"?>
+    <ColorCorrectionCollection xmlns="urn:ASC:CDL:v1.01">
+    {shots.map(correction).join("")}</ColorCorrectionCollection>
+
+    """
+}
+
+fn obstacle(shot: Shot) -> Obstacle? {
+  Cdl { slope, power, saturation, .. } = shot.grade()
+  if slope.red < 0 or slope.green < 0 or slope.blue < 0 { return :slope }
+  if power.red <= 0 or power.green <= 0 or power.blue <= 0 { return :power }
+  if saturation < 0 { return :saturation }
+  if not xml.is_valid_text(shot.name) { return :forbidden_name }
+  none
+}
+
+fn correction(shot: Shot) -> Text {
+  grade = shot.grade()
+  """
+      <ColorCorrection id="{escaped(shot.name)}">
+        <Description>v{shot.versions.size}</Description>
+        <SOPNode>
+          <Slope>{color_text(grade.slope)}</Slope>
+          <Offset>{color_text(grade.offset)}</Offset>
+          <Power>{color_text(grade.power)}</Power>
+        </SOPNode>
+        <SatNode>
+          <Saturation>{number_text(grade.saturation)}</Saturation>
+        </SatNode>
+      </ColorCorrection>
+
+    """
+}
+
+// `xml.escape` would change an apostrophe too.
+fn escaped(name: Str) -> Text {
+  name.replace("&", "&amp;").replace("<", "&lt;").replace(">", "&gt;").replace("\"", "&quot;")
+}
+
+fn color_text(color: Rgb) -> Text {
+  [color.red, color.green, color.blue].map(number_text).join(" ")
+}
+
+fn number_text(value: F64) -> Text {
+  // `without_exponent` drops the sign of a zero.
+  if value.bits() == (-0.0).bits() { "-0" } else { value.without_exponent() }
+}
