@@ -43,6 +43,15 @@ pub proof fn values_tell_grades_apart(a: Cdl, b: Cdl) {
 // Returns the values' exact bit patterns. Compare grades by these, since `==` takes -0 for 0.
 pub fn Cdl.bits(self) -> List<u64> { @values().map(value => value.bits()) }
 
+pub fn Cdl.has_same_bits(self, other: Cdl) -> Bool {
+  (mine, theirs) = (@values(), other.values())
+  for i in 0..10 {
+    if mine[i].bits() != theirs[i].bits() { return false }
+  }
+
+  true
+}
+
 // Returns this grade after a relative change.
 pub fn Cdl.moved(self, delta: Cdl) -> Cdl {
   claim every i in 0..10 {

@@ -19,3 +19,8 @@ test "a change and its opposite needn't cancel, which is why a revert copies the
   delta = Cdl { ..no_change, saturation: 0.4 }
   expect neutral.moved(delta).moved(-delta).bits() != neutral.bits()
 }
+
+test "grades have the same bits only if all ten values do" (a: Cdl, b: Cdl) {
+  expect a.has_same_bits(a) and a.has_same_bits(b) == (a.bits() == b.bits())
+  expect not neutral.has_same_bits(Cdl { ..neutral, offset: gray(-0.0) })
+}

@@ -2,7 +2,7 @@ import system { FakeDisk }
 import unix
 import grade/bounds
 import grade/cdl { Cdl }
-import ./show { Ripple }
+import ./show { Correction, Ripple }
 
 with Fs, Disk, FileInfo, FileControl = FakeDisk.new(), Process = unix.FakeProcess.new()
 
@@ -48,6 +48,7 @@ test "each kind of change is lost if it's torn, and kept if it's written" {
       :adjust(0, delta),
       :ripple(Ripple { first: 0, last, delta }),
       :revert(last, 1),
+      :import(["0", "new{last}"].map(name => Correction { name, grade: cdl.neutral })),
     ]
 
     for change in changes {

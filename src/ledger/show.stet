@@ -6,26 +6,31 @@ must not panic
 import grade/bounds { Bounds, Breach, is_within }
 import grade/cdl { Cdl }
 
-// A change names a shot by its position in the show.
+// A change names a shot by its position in the show, unless it may add that shot.
 pub type Change =
   | add(name: Text)
   | set(shot: Size, grade: Cdl)
   | adjust(shot: Size, delta: Cdl)
   | revert(shot: Size, version: Int)
   | ripple(Ripple)
+  | import(List<Correction>)
+
+// A whole grade for the shot with this name. An import adds the shot if the show lacks it.
+pub data Correction { name: Text, grade: Cdl }
 
 // One relative change for the shots from `first` to `last`, both included.
 pub data Ripple { first: Size, last: Size, delta: Cdl }
 
 pub type Refusal =
   | name_taken(name: Text)
+  | named_twice(name: Text)
   | no_such_position
   | backward_range(first: Size, last: Size)
   | no_such_version(shot: Size, version: Int)
-  | out_of_bounds(shot: Size, breach: Breach)
+  | out_of_bounds(name: Text, breach: Breach)
 
 // The kind of change that made a version.
-pub type Origin = added | set | adjusted | reverted(to: Int) | rippled(number: Int)
+pub type Origin = added | set | adjusted | reverted(to: Int) | rippled(number: Int) | imported
 
 pub data Version { grade: Cdl, origin: Origin }
 
@@ -116,18 +121,19 @@ pub fn Show.refusal(self, change: Change) -> Refusal? {
   match change {
     :add(name) => if @positions.has(name) { :name_taken(name) } else { none }
     :set(at, grade) => {
-      if at >= @shots.size { return :no_such_position }
-      @grade_refusal(at, grade)
+      shot = @shots.get(at) else return :no_such_position
+      @grade_refusal(shot.name, grade)
     }
     :adjust(at, delta) => {
       shot = @shots.get(at) else return :no_such_position
-      @grade_refusal(at, shot.grade().moved(delta))
+      @grade_refusal(shot.name, shot.grade().moved(delta))
     }
     :revert(at, version) => {
       shot = @shots.get(at) else return :no_such_position
       if shot.grade_at(version) is none { :no_such_version(at, version) } else { none }
     }
     :ripple(ripple) => @ripple_refusal(ripple)
+    :import(corrections) => @import_refusal(corrections)
   }
 }
 
@@ -137,14 +143,26 @@ fn Show.ripple_refusal(self, ripple: Ripple) -> Refusal? {
   if first > last { return :backward_range(first, last) }
 
   for at in first..last + 1 {
-    if @grade_refusal(at, @shots[at].grade().moved(delta)) is some(reason) { return reason }
+    shot = @shots[at]
+    if @grade_refusal(shot.name, shot.grade().moved(delta)) is some(reason) { return reason }
   }
 
   none
 }
 
-fn Show.grade_refusal(self, at: Size, grade: Cdl) -> Refusal? {
-  :out_of_bounds(at, try @bounds.breach(grade))
+fn Show.import_refusal(self, corrections: [Correction]) -> Refusal? {
+  var named = Set<Text>()
+  for Correction { name, grade } in corrections {
+    if named.has(name) { return :named_twice(name) }
+    if @grade_refusal(name, grade) is some(reason) { return reason }
+    named.add(name)
+  }
+
+  none
+}
+
+fn Show.grade_refusal(self, name: Str, grade: Cdl) -> Refusal? {
+  :out_of_bounds(name, try @bounds.breach(grade))
 }
 
 // Makes the change, or fails with a Refusal.
@@ -163,10 +181,7 @@ pub fn Show.apply(edit self, change: Change) {
   if @refusal(change) is some(reason) { fail reason }
 
   match change {
-    :add(name) => {
-      @positions[name] = @shots.size
-      @shots.push(Shot { name, versions: [Version { grade: cdl.neutral, origin: :added }] })
-    }
+    :add(name) => @add(name)
     :set(at, grade) => @shots[at].versions.push(Version { grade, origin: :set })
     :adjust(at, delta) => {
       grade = @shots[at].grade().moved(delta)
@@ -183,6 +198,21 @@ pub fn Show.apply(edit self, change: Change) {
         @shots[at].versions.push(Version { grade, origin: :rippled(@ripples.size) })
       }
     }
+    :import(corrections) => for correction in corrections { @import_one(correction) }
+  }
+}
+
+fn Show.add(edit self, name: Str) {
+  @positions[name] = @shots.size
+  @shots.push(Shot { name, versions: [Version { grade: cdl.neutral, origin: :added }] })
+}
+
+fn Show.import_one(edit self, correction: Correction) {
+  Correction { name, grade } = correction
+  at = @find(name) else @shots.size
+  if at == @shots.size { @add(name) }
+  if not @shots[at].grade().has_same_bits(grade) {
+    @shots[at].versions.push(Version { grade, origin: :imported })
   }
 }
 
@@ -196,6 +226,14 @@ pub spec fn is_allowed(show: Show, change: Change) -> Bool {
     :revert(at, version) => at < show.shots.size and 1 <= version <= show.shots[at].versions.size
     :ripple(Ripple { first, last, delta }) => first <= last < show.shots.size
       and every at in first..last + 1 { can_move(show.shots[at], delta, show.bounds) }
+    :import(corrections) => can_import(corrections, show.bounds)
+  }
+}
+
+pub spec fn can_import(corrections: [Correction], bounds: Bounds) -> Bool {
+  every i, correction in corrections {
+    is_within(correction.grade, bounds)
+      and every j in 0..i { corrections[j].name != correction.name }
   }
 }
 
@@ -211,10 +249,7 @@ spec fn can_move(shot: Shot, delta: Cdl, bounds: Bounds) -> Bool {
 
 pub spec fn has_effect(was: Show, change: Change, now: Show) -> Bool {
   match change {
-    :add(name) => identical(
-      now.shots,
-      was.shots + [Shot { name, versions: [Version { grade: cdl.neutral, origin: :added }] }],
-    )
+    :add(name) => identical(now.shots, was.shots + [new_shot(name)])
     :set(at, grade) =>
       changes_only(was, now, at, at) and gains(was.shots[at], now.shots[at], grade, :set)
     :adjust(at, delta) => changes_only(was, now, at, at)
@@ -235,6 +270,36 @@ pub spec fn has_effect(was: Show, change: Change, now: Show) -> Bool {
           :rippled(now.ripples.size),
         )
       }
+    :import(corrections) => has_imported(was, corrections, now)
+  }
+}
+
+// Each shot that's named takes its grade, and any other is one that was there, as it was.
+spec fn has_imported(was: Show, corrections: [Correction], now: Show) -> Bool {
+  now.shots.size >= was.shots.size
+    and (every correction in corrections { has_taken(was, correction, now) })
+    and every at, shot in now.shots {
+      (any correction in corrections { correction.name == shot.name })
+        or (at < was.shots.size and identical(shot, was.shots[at]))
+    }
+}
+
+spec fn has_taken(was: Show, correction: Correction, now: Show) -> Bool {
+  at = now.find(correction.name) else return false
+  before = if at < was.shots.size { was.shots[at] } else { new_shot(correction.name) }
+  takes(before, now.shots[at], correction.grade)
+}
+
+spec fn new_shot(name: Text) -> Shot {
+  Shot { name, versions: [Version { grade: cdl.neutral, origin: :added }] }
+}
+
+// The shot gains the grade as a version, unless it already had those bits.
+spec fn takes(was: Shot, now: Shot, grade: Cdl) -> Bool {
+  if identical(latest(was), grade) {
+    identical(now, was)
+  } else {
+    gains(was, now, grade, :imported)
   }
 }
 

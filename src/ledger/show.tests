@@ -30,8 +30,8 @@ test "each change to a shot adds a version" {
 
 test "a change that leaves the bounds is refused" {
   var show = three_shots()
-  expect show.apply(:adjust(2, saturate(-1.5))) fails :out_of_bounds(2, :saturation)
-  expect show.apply(:set(0, Cdl { ..neutral, power: gray(0) })) fails :out_of_bounds(0, :power)
+  expect show.apply(:adjust(2, saturate(-1.5))) fails :out_of_bounds("c", :saturation)
+  expect show.apply(:set(0, Cdl { ..neutral, power: gray(0) })) fails :out_of_bounds("a", :power)
   expect show.apply(:adjust(3, no_change)) fails :no_such_position
   expect saturations(show) == [[1.0], [1.0], [1.0]]
 }
@@ -40,7 +40,7 @@ test "a slope can't overflow" {
   var show = three_shots()
   huge = Cdl { ..no_change, slope: gray(F64.max_value()) }
   show.apply(:adjust(0, huge))
-  expect show.apply(:adjust(0, huge)) fails :out_of_bounds(0, :not_finite)
+  expect show.apply(:adjust(0, huge)) fails :out_of_bounds("a", :not_finite)
 }
 
 test "a revert adds the old grade as a new version, and can itself be reverted" {
@@ -77,9 +77,40 @@ test "a ripple moves each shot in its range from its own grade, and no other sho
 test "a ripple that one shot can't take changes none of them" {
   var show = three_shots()
   show.apply(:adjust(2, saturate(3)))
-  expect show.apply(ripple_of(0, 2, 0.5)) fails :out_of_bounds(2, :saturation)
+  expect show.apply(ripple_of(0, 2, 0.5)) fails :out_of_bounds("c", :saturation)
   expect show.apply(ripple_of(1, 0, 0.5)) fails :backward_range(1, 0)
   expect show.apply(ripple_of(0, 3, 0.5)) fails :no_such_position
   expect saturations(show) == [[1.0], [1.0], [1.0, 4.0]]
   expect show.ripples.is_empty()
+}
+
+fn import_of(saturations: [(Text, F64)]) -> Change {
+  :import(saturations.map(((name, saturation)) => Correction {
+    name,
+    grade: Cdl { ..neutral, saturation },
+  }))
+}
+
+test "an import adds the shots that are missing, in order, and a version where the bits differ" {
+  var show = three_shots()
+  show.apply(:adjust(0, saturate(1)))
+  show.apply(import_of([("z", 0.0), ("c", 3.0), ("d", 1.0), ("b", 1.0)]))
+  expect show.shots.map(shot => shot.name) == ["a", "b", "c", "z", "d"]
+  expect saturations(show) == [[1.0, 2.0], [1.0], [1.0, 3.0], [1.0, 0.0], [1.0]]
+  expect show.shots[3].versions.map(version => version.origin) == [:added, :imported]
+
+  show.apply(import_of([("z", -0.0), ("c", 3.0), ("a", 1.0)]))
+  expect show.shots.map(shot => shot.versions.size) == [3, 1, 2, 3, 1]
+}
+
+test "an import that one shot can't take adds and changes none of them" {
+  var show = three_shots()
+  expect show.apply(import_of([
+    ("a", 2.0),
+    ("d", 2.0),
+    ("e", 4.5),
+    ("b", 5.0),
+  ])) fails :out_of_bounds("e", :saturation)
+  expect show.apply(import_of([("d", 2.0), ("a", 2.0), ("d", 2.0)])) fails :named_twice("d")
+  expect saturations(show) == [[1.0], [1.0], [1.0]]
 }

@@ -1,6 +1,6 @@
 import system { FakeDisk }
 import grade/cdl { Cdl, gray, no_change }
-import ./show { Ripple }
+import ./show { Correction, Ripple }
 
 with Fs, Disk, FileInfo, FileControl = FakeDisk.new()
 
@@ -18,6 +18,7 @@ fn grade_a_show() -> Show {
   ledger.record(:adjust(0, delta))
   ledger.record(:ripple(Ripple { first: 0, last: 1, delta }))
   ledger.record(:revert(0, 2))
+  ledger.record(:import(["e", "c", "d"].map(name => Correction { name, grade: delta })))
   expect ledger.record(:adjust(1, Cdl { ..no_change, saturation: 9 })) fails
   ledger.show
 }

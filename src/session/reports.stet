@@ -34,6 +34,7 @@ fn origin_text(origin: Origin) -> Text {
     :adjusted => "adjusted"
     :reverted(version) => "reverted to v{version}"
     :rippled(number) => "ripple {number}"
+    :imported => "imported"
   }
 }
 
@@ -96,7 +97,13 @@ pub fn receipt(show: Show, change: Change) -> Text {
       count = (ripple.last - ripple.first + 1).with_noun("shot", "shots")
       "ripple {show.ripples.size} touched {count}\n"
     }
+    :import(corrections) =>
+      corrections.map(made => latest_line(named(show, made.name), plain)).join("")
   }
+}
+
+fn named(show: Show, name: Str) -> read Shot {
+  show.shots[show.find(name) else panic("an import left out a shot")]
 }
 
 pub fn recovery_text(recovery: Recovery) -> Text {
@@ -112,13 +119,14 @@ pub fn recovery_text(recovery: Recovery) -> Text {
 pub fn refusal_text(show: Show, refusal: Refusal) -> Text {
   match refusal {
     :name_taken(name) => "there's already a shot named {name}"
+    :named_twice(name) => "two corrections have the id {name}"
     :no_such_position => panic("a change named a shot that wasn't looked up")
     :backward_range(first, last) => "{show.shots[first].name} comes after {show.shots[last].name}"
     :no_such_version(at, version) => {
       shot = show.shots[at]
       "{shot.name} has no version {version}, and its latest is {shot.versions.size}"
     }
-    :out_of_bounds(at, breach) => {
+    :out_of_bounds(name, breach) => {
       (power, saturation) = (show.bounds.power, show.bounds.saturation)
       problem = match breach {
         :not_finite => "a value that's too large to store"
@@ -126,7 +134,7 @@ pub fn refusal_text(show: Show, refusal: Refusal) -> Text {
         :saturation => "a saturation outside {saturation.low} to {saturation.high}"
       }
 
-      "{show.shots[at].name} would have {problem}, so nothing was changed"
+      "{name} would have {problem}, so nothing was changed"
     }
   }
 }

@@ -110,6 +110,7 @@ pub spec fn asks_for(command: Command, show: Show, change: Change) -> Bool {
       and is_named(show, first, from)
       and is_named(show, last, to)
       and is_delta(delta, controls)
+    :import(_) => false
   }
 }
 
