@@ -6,5 +6,7 @@ folder src/session trusted
 
 // All that this program may access. If its code needs more, stet check says what to add.
 limits src/main.stet
+  may read anything
   may edit $1, $TMPDIR, /tmp
   only src/ledger/store, src/ledger/drills may use files except files.read
+  only src/session/driver may use system.any_path

@@ -41,3 +41,13 @@ pub fn tear_log() {
   log[end] = 0
   write_file("film/grades.0", log)
 }
+
+// Returns a collection that gives each id a saturation, with a line for each correction.
+pub fn reel_of(saturations: [(Str, Str)]) -> Text {
+  lines = saturations.map(((id, saturation)) => {
+    node = "<SatNode><Saturation>{saturation}</Saturation></SatNode>"
+    "<ColorCorrection id=\"{id}\">{node}</ColorCorrection>\n"
+  })
+
+  "<ColorCorrectionCollection>\n{lines.join("")}</ColorCorrectionCollection>"
+}

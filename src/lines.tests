@@ -59,7 +59,7 @@ test "any option can be repeated in a session only if it can on the command line
       }
     }
 
-    expect refused == 14
+    expect refused == 15
   })
 }
 

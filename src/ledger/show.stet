@@ -87,6 +87,11 @@ pub fn Show.find(self, name: Str) -> Size? {
   @positions.get(name)
 }
 
+// Returns true if importing this would neither add a shot nor give it a version.
+pub fn Show.already_has(self, correction: Correction) -> Bool {
+  @find(correction.name) is some(at) and @shots[at].grade().has_same_bits(correction.grade)
+}
+
 // A shot that a ripple touched, and the version that it gave that shot.
 pub data Touch { shot: Size, version: Int }
 

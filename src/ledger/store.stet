@@ -186,6 +186,10 @@ pub fn Ledger.record(edit self, change: Change) {
   @show.apply(change)
 }
 
+// Returns false if a crash could still take back some of the show. That's so if the last run died
+// in the middle of a change, and the disk had no room to repair the log.
+pub fn Ledger.is_durable(self) -> Bool { @log.is_ok() }
+
 // Ends a run. From then on, a log that lacks any of the changes so far is refused.
 pub fn Ledger.finish(take self) {
   claim before save_extent(_, saved) { old @has_changed and saved == old @extent }

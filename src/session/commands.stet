@@ -21,6 +21,7 @@ pub type Command =
   | touched(ripple: Int)  // print the shots that a ripple touched
   | digest  // print a checksum of every version of every shot
   | export(Selection)  // print every shot's grade as ASC CDL, or those from FIRST to LAST
+  | import(file: Text, Matching)  // give shots the grades in an ASC CDL file
   // run lines of standard input: commands, or `crash [CHANGE]` to simulate one
   | session(Strictness)
 
@@ -28,7 +29,7 @@ pub Command is cli.Cli
 
 pub fn Command.writes(self) -> Bool {
   match self {
-    :init(_) | :session(_) => true
+    :init(_) | :session(_) | :import(_, _) => true
     :add(_) | :set(_, _) | :adjust(_, _) | :ripple(_, _, _) | :revert(_, _) => true
     :show(_, _, _) | :list(_) | :history(_, _) | :compare(_, _, _, _) | :touched(_) => false
     :digest | :export(_) => false
@@ -46,7 +47,7 @@ pub fn parse(words: [Str]) -> Command {
 }
 
 // The options that take no value, and so can be repeated.
-const flags: List<Text> = ["--bits", "--strict"]
+const flags: List<Text> = ["--add", "--bits", "--strict"]
 
 // Returns the position of the first word that gives an option a second value.
 fn find_repeat(words: [Str]) -> Int? {
@@ -140,6 +141,13 @@ pub data Selection { first: Text?, last: Text? }
   where (first is none) == (last is none), "give both FIRST and LAST, or neither"
 
 pub Selection is cli.Cli { first as "FIRST", last as "LAST" }
+
+pub data Matching {
+  add: Bool,        // add the shots that the show lacks
+  stand_in: Text?,  // the shot for the file's one correction, whatever its id
+}
+
+pub Matching is cli.Cli { stand_in as "--as SHOT" }
 
 pub data Strictness {
   strict: Bool,  // stop at the first line that's refused or malformed

@@ -6,9 +6,10 @@ import io
 import streams { LineReader, LineTooLong }
 import system
 import ledger/drills { Recovery }
-import ledger/show { Change, Refusal, is_allowed }
+import ledger/show { Change, Correction, Refusal, is_allowed }
 import ledger/store { ExtentNotSaved, Ledger, OpenError }
 import ./commands { Command }
+import ./imports { BadFile }
 import ./reports
 import ./steps { Refused, asks_for, step_for }
 
@@ -80,7 +81,8 @@ fn dispatch(folder: Path, command: Command) -> u8 {
     perform(edit ledger, command)
     ledger.finish()
   } else {
-    :print(text) = step_for(store.read(folder), command) else panic("a query asked for a change")
+    :print(text) =
+      step_for(store.read(folder), command, []) else panic("a query asked for a change")
     print(text)
   }
 
@@ -159,7 +161,7 @@ fn run_line(edit ledger: Ledger, folder: Path, line: [u8]) {
 }
 
 fn crash_during(ledger: Ledger, folder: Path, command: Command) {
-  :record(change) = step_for(ledger.show, command)
+  :record(change) = step_for(ledger.show, command, corrections_for(command))
     else fail Refused { message: "only a change can follow crash" }
 
   // The copy wasn't the show that allowed the change.
@@ -184,28 +186,63 @@ fn parse(words: [Str]) -> Command? {
 
 fn perform(edit ledger: Ledger, command: Command) {
   // What's logged is the change that was asked for, and it isn't confirmed until it's been logged.
-  claim before Ledger.record(_, change) { asks_for(command, old ledger.show, change) }
+  claim before Ledger.record(_, change) {
+    last corrections_for returned corrections
+      and asks_for(command, corrections, old ledger.show, change)
+  }
+
   claim Ledger.record.calls.size <= 1
   claim before io.write_stdout(_) {
-    if command.writes() { Ledger.record returned _ }
+    if command.writes() { Ledger.record returned _ or is_done_already returned true }
   }
 
-  claim if succeeds and command.writes() { Ledger.record returned _ }
+  claim if succeeds and command.writes() {
+    Ledger.record returned _ or is_done_already returned true
+  }
 
   // A change that the show allows always gets as far as the log.
-  claim every change: Change {
-    if asks_for(command, old ledger.show, change) and is_allowed(old ledger.show, change) {
-      Ledger.record called
+  claim command is :import(_, _) or corrections_for returned _
+  claim after corrections_for(_) returned corrections {
+    every change: Change {
+      if asks_for(command, corrections, old ledger.show, change)
+          and is_allowed(old ledger.show, change) {
+        Ledger.record called or is_done_already returned true
+      }
     }
   }
 
-  match step_for(ledger.show, command) {
+  corrections = corrections_for(command)
+  match step_for(ledger.show, command, corrections) {
     :print(text) => print(text)
     :record(change) => {
-      ledger.record(change) catch Refusal(_) { panic("a change was refused after its check") }
-      print(reports.receipt(ledger.show, change))
+      if not is_done_already(ledger, change) {
+        ledger.record(change) catch Refusal(_) { panic("a change was refused after its check") }
+      }
+
+      print(reports.receipt(ledger.show, change, offered: corrections.size))
     }
   }
+}
+
+// An import that changes nothing stays out of the log, where it would lock out earlier releases.
+// But it does confirm the grades that it found, so those have to be safe on the disk.
+fn is_done_already(ledger: Ledger, change: Change) -> Bool {
+  change is :import(corrections) and corrections.is_empty() and ledger.is_durable()
+}
+
+// Reads an import's file. A session's lines come from the user, so they may name any file.
+fn corrections_for(command: Command) -> List<Correction> {
+  :import(file, matching) = command else return []
+  contents = io.read(system.any_path(file)) catch e { fail Refused { message: "{e.unquoted()}" } }
+  imports.corrections(contents, matching.stand_in) catch e {
+    fail Refused { message: bad_file_text(file, e) }
+  }
+}
+
+fn bad_file_text(file: Str, bad: BadFile) -> Text {
+  line = if bad.line is some(number) { ":{number}" } else { "" }
+  shot = if bad.shot is some(name) { "in {name}, " } else { "" }
+  "{file}{line}: {shot}{bad.problem}"
 }
 
 fn print(text: Str) {

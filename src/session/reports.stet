@@ -88,8 +88,9 @@ fn number_text(value: F64, style: Style) -> Text {
   if value.bits() == (-0.0).bits() { "-0" } else { "{value}" }
 }
 
-// Confirms the change that `show` has just taken.
-pub fn receipt(show: Show, change: Change) -> Text {
+// Confirms the change that `show` has just taken. `offered` counts the corrections in an import's
+// file.
+pub fn receipt(show: Show, change: Change, offered: Size) -> Text {
   match change {
     :add(_) => latest_line(show.shots[show.shots.size - 1], plain)
     :set(at, _) | :adjust(at, _) | :revert(at, _) => latest_line(show.shots[at], plain)
@@ -97,8 +98,10 @@ pub fn receipt(show: Show, change: Change) -> Text {
       count = (ripple.last - ripple.first + 1).with_noun("shot", "shots")
       "ripple {show.ripples.size} touched {count}\n"
     }
-    :import(corrections) =>
-      corrections.map(made => latest_line(named(show, made.name), plain)).join("")
+    :import(corrections) => {
+      lines = corrections.map(correction => latest_line(named(show, correction.name), plain))
+      "{lines.join("")}import changed {corrections.size} of {offered}\n"
+    }
   }
 }
 

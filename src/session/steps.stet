@@ -1,8 +1,10 @@
 // Works out what a command means for a show, without changing the show or touching a file.
 import grade/cdl { Cdl, Rgb, no_change }
 import ledger/digest
-import ledger/show { Change, Refusal, Ripple, Shot, Show, is_allowed, latest }
-import ./commands { Channels, Command, Controls, Selection }
+import ledger/show {
+  Change, Correction, Refusal, Ripple, Shot, Show, can_import, is_allowed, latest,
+}
+import ./commands { Channels, Command, Controls, NewName, Selection }
 import ./exports
 import ./reports
 
@@ -11,14 +13,15 @@ pub type Step = record(Change) | print(Text)
 // A command that can't be done. Nothing has changed.
 pub data Refused { message: Text }
 
-pub fn step_for(show: Show, command: Command) -> Step {
+// `corrections` are those in an import's file. Other commands have none.
+pub fn step_for(show: Show, command: Command, corrections: [Correction]) -> Step {
   // It's the change that was asked for, and one that the show allows is never refused.
   claim if succeeds and result is :record(change) {
-    asks_for(command, show, change) and is_allowed(show, change)
+    asks_for(command, corrections, show, change) and is_allowed(show, change)
   }
 
   claim every change: Change {
-    if asks_for(command, show, change) {
+    if asks_for(command, corrections, show, change) {
       succeeds == is_allowed(show, change)
         and if succeeds { result is :record(made) and identical(made, change) }
     }
@@ -42,6 +45,7 @@ pub fn step_for(show: Show, command: Command) -> Step {
       checked(show, :ripple(Ripple { first, last, delta: controls.over(no_change) }))
     }
     :revert(name, version) => checked(show, :revert(position(show, name), version))
+    :import(_, matching) => import_step(show, corrections, may_add: matching.add)
     :show(name, wanted, style) => {
       at = position(show, name)
       version = wanted else show.shots[at].versions.size
@@ -61,6 +65,23 @@ pub fn step_for(show: Show, command: Command) -> Step {
     }
     :digest => :print("{digest.of(show)}\n")
     :export(selection) => :print(exported(selected(show, selection)))
+  }
+}
+
+// The whole file is checked, but the log only needs the corrections that change something.
+fn import_step(show: Show, corrections: [Correction], may_add: Bool) -> Step {
+  for correction in corrections { check_name(show, correction.name, may_add) }
+  if show.refusal(:import(corrections)) is some(reason) { fail refused(show, reason) }
+  :record(:import(corrections.filter(correction => not show.already_has(correction))))
+}
+
+fn check_name(show: Show, name: Str, may_add: Bool) {
+  if not may_add {
+    _ = position(show, name)
+  } else if show.find(name) is none and NewName.of(name) is none {
+    fail Refused {
+      message: "{name} can't be added: a name is one printable word, with no dash at its start",
+    }
   }
 }
 
@@ -96,7 +117,12 @@ fn refused(show: Show, reason: Refusal) -> Refused {
 
 // The rest of this file says what commands mean. Only claims use it.
 
-pub spec fn asks_for(command: Command, show: Show, change: Change) -> Bool {
+pub spec fn asks_for(
+  command: Command,
+  corrections: [Correction],
+  show: Show,
+  change: Change,
+) -> Bool {
   match change {
     :add(name) => command is :add(given) and name == given
     :set(at, grade) => command is :set(name, controls)
@@ -110,8 +136,15 @@ pub spec fn asks_for(command: Command, show: Show, change: Change) -> Bool {
       and is_named(show, first, from)
       and is_named(show, last, to)
       and is_delta(delta, controls)
-    :import(_) => false
+    :import(needed) => command is :import(_, matching)
+      and can_import(corrections, show.bounds)
+      and (every correction in corrections { may_name(show, correction.name, matching.add) })
+      and identical(needed, corrections.filter(correction => not show.already_has(correction)))
   }
+}
+
+spec fn may_name(show: Show, name: Str, may_add: Bool) -> Bool {
+  (any shot in show.shots { shot.name == name }) or (may_add and NewName.of(name) is not none)
 }
 
 spec fn is_named(show: Show, at: Size, name: Str) -> Bool {
