@@ -1,5 +1,5 @@
 // Exporting grades as ASC CDL.
-import server/scenarios { becomes_true, run_command, start_command }
+import server/scenarios { becomes_true, run_command, start_command, write_file }
 import ./helpers { expect_refusal, output, with_show }
 import ./main
 
@@ -107,5 +107,54 @@ test "an export is a question, in a session or beside one" with scenarios {
     expect session.wait_for_exit(1s) == 1 and session.stdout() == expected
     expect session.stderr().lines()
       == ["grades: line 2: c comes after a", "grades: line 3: only a change can follow crash"]
+  })
+}
+
+table Awkward | name: Str {
+  markup      | "<a>&amp;\"'"
+  comment     | "<!--]]>"
+  reference   | "&#10;"
+  composed    | "café"
+  decomposed  | "cafe\u{301}"
+  emoji       | "🎬"
+}
+
+// Any finite float but the negative ones, since one of those would get most exports refused.
+fn magnitude(bits: u64) -> F64 { F64.from_bits(bits % F64.infinity().bits()) }
+
+fn color(bits: [u64], sign: Str = "") -> Text {
+  bits.map(one => "{sign}{magnitude(one)}").join(",")
+}
+
+// Leaves out the version numbers, which differ between shows.
+fn current_bits(show: Str) -> List<Text> {
+  lines = run_command("{show} list --bits").stdout.lines().map(line => "{line}")
+  lines.map(line => "{line.cut(' ').0} {line.cut_text(" slope ").1 else panic("no grade")}")
+}
+
+test "an export gives another show the same bits, and its own show nothing" (
+  shots: List<(Awkward, [u64; 10], Bool)>,
+) with scenarios {
+  scenarios.run(main.main, autostart: false, () => {
+    for show in ["film", "twin"] {
+      _ = run_command(
+        "{show} init --power 5e-324,{F64.max_value()} --saturation 0,{F64.max_value()}"
+      )
+    }
+
+    var script = ""
+    for index, (awkward, bits, is_negative) in shots {
+      (name, offset) =
+        ("{awkward.name}{index}", color(bits[3..6], if is_negative { "-" } else { "" }))
+      power = color(bits[6..9].map(one => max(magnitude(one).bits(), 1)))
+      script.add("add {name}\nset {name} --slope {color(bits[0..3])} --offset {offset}")
+      script.add(" --power {power} --saturation {color(bits[9..])}\n")
+    }
+
+    expect run_command("film session", input: script).exit_code == 0
+    write_file("out.ccc", output("export"))
+    expect output("import out.ccc") == "import changed 0 of {shots.size}\n"
+    expect run_command("twin import out.ccc --add").exit_code == 0
+    expect current_bits("twin") == current_bits("film")
   })
 }

@@ -1,6 +1,9 @@
 // Importing grades from ASC CDL files. src/session/imports.tests has the details of the format.
-import server/scenarios { CommandResult, read_file_bytes, remove_file, run_command, write_file }
-import ./helpers { expect_refusal, output, reel_of, with_show }
+import server/scenarios {
+  CommandResult, check_all_or_nothing, check_concurrent, main_host, power_loss, read_file_bytes,
+  remove_file, run_command, write_file,
+}
+import ./helpers { expect_refusal, output, reel_of, tear_log, with_show }
 import ./main
 
 const reel1 = """
@@ -165,4 +168,55 @@ test "an import that changes nothing writes nothing" with scenarios {
     ]
     expect show_files() == before
   })
+}
+
+// Runs a test with a file whose record takes up several of the disk's blocks.
+fn with_long_reel(scene: fn()) {
+  with_show(() => {
+    names: List<Text> = ["b"] + List.filled_by(80, number => "new{number}")
+    write_file("in.ccc", reel_of(names.map(name => (name[..], "2"))))
+    scene()
+  })
+}
+
+const whole_show: List<Text> = ["film list", "film digest"]
+
+test "whatever fails, an import is there whole or not at all" with scenarios {
+  // These differ after a recovery, so it compares what the show holds instead.
+  files = ["grades.0", "grades.1", "grades.torn", "extent.grades"].map(name => "film/{name}")
+  with_long_reel(
+    () => check_all_or_nothing("film import in.ccc --add", reads: whole_show, ignored_files: files)
+  )
+}
+
+test "whatever failed, a second try's grades survive a power cut, even if it changed nothing"
+    with scenarios {
+  with_long_reel(() => {
+    _ = simulate(() => run_command("film import in.ccc --add"))
+    _ = output("import in.ccc --add")
+    power_loss()
+    expect output("list").lines().count(line => line.contains(" v2 ")) == 81
+  })
+}
+
+test "an import confirms nothing from a log that the disk has no room to repair" with scenarios {
+  with_long_reel(() => {
+    _ = output("import in.ccc --add")
+    tear_log()
+    main_host().edit_disk(disk => { disk.free_bytes = 0 })
+    result = run_command("film import in.ccc --add")
+    expect result.exit_code == 3 and result.stdout == ""
+
+    main_host().edit_disk(disk => { disk.free_bytes = 1_000_000 })
+    expect output("import in.ccc --add") == "import changed 0 of 81\n"
+  })
+}
+
+test "an import and another command at once act as if one ran after the other" with scenarios {
+  other = each("import in.ccc --add", "set b --saturation 2", "add new7", "export")
+  with_long_reel(
+    () => check_concurrent("film import in.ccc --add", "film {other}", reads: whole_show, busy: [
+      "in use",
+    ])
+  )
 }

@@ -86,6 +86,8 @@ table Start | words: Str {
   revert    | "revert a"
   show      | "show"
   list      | "list"
+  export    | "export"
+  import    | "import x.cc"
   init      | "init"
   help      | "help set"
 }

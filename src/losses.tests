@@ -13,6 +13,8 @@ const every_command: List<Text> = [
   "compare a 1 1",
   "touched 1",
   "digest",
+  "export",
+  "import absent.cc",
   "init",
   "add z",
   "set a --slope 2",

@@ -1,10 +1,10 @@
 // Compares the whole program with a plain model of the spec, across power cuts. The model shares no
 // code with the program.
-import server/scenarios { power_loss, run_command }
+import server/scenarios { power_loss, run_command, write_file }
 import ./helpers { script_of }
 import ./main
 
-type ShotNumber = Int where 0 <= it <= 3  // The show has three shots, so 3 is unknown.
+type ShotNumber = Int where 0 <= it <= 3  // Shot 3 is unknown, until an import adds it.
 type VersionNumber = Int where 0 <= it <= 4
 type Tenths = Int where -12 <= it <= 25
 type Amount = tenths(Tenths) | negative_zero
@@ -24,6 +24,13 @@ type Edit =
   | adjust(ShotNumber, Amounts)
   | ripple(ShotNumber, ShotNumber, Amounts)
   | revert(ShotNumber, VersionNumber)
+  | import(Entries, may_add: Bool)
+
+// A correction in a file. It has just the node that holds its amounts, if it has any.
+data Entry { shot: ShotNumber, amounts: Amounts? }
+type Entries = List<Entry> where it.size <= 3
+
+const neutral: Grade = [1.0, 1.0, 1.0, 0.0, 0.0, 0.0, 1.0, 1.0, 1.0, 1.0]
 
 // What `init` is given, and the bounds that the show then has.
 table Declared | options: Str                        | power: (F64, F64) | saturation: (F64, F64) {
@@ -62,12 +69,35 @@ fn Amounts.onto(self, grade: Grade, is_relative: Bool) -> Grade {
   next
 }
 
-fn Edit.command(self) -> Text {
+fn Entry.grade(self) -> Grade {
+  if @amounts is some(amounts) { amounts.onto(neutral, is_relative: false) } else { neutral }
+}
+
+fn Entry.element(self) -> Text {
+  words = @grade().map(value => spell(value, in_bits: false))
+  (slope, offset, power) = (words[0..3].join(" "), words[3..6].join(" "), words[6..9].join(" "))
+  node = match @amounts?.control {
+    none => ""
+    some(:saturation) => "<SatNode><Saturation>{words[9]}</Saturation></SatNode>"
+    some(_) =>
+      "<SOPNode><Slope>{slope}</Slope><Offset>{offset}</Offset><Power>{power}</Power></SOPNode>"
+  }
+
+  "<ColorCorrection id='s{@shot}'>{node}</ColorCorrection>"
+}
+
+// Writes any file that the command needs, under this name.
+fn Edit.command(self, file: Str) -> Text {
   match self {
     :set(shot, amounts) => "set s{shot} {amounts.option()}"
     :adjust(shot, amounts) => "adjust s{shot} {amounts.option()}"
     :ripple(first, last, amounts) => "ripple s{first} s{last} {amounts.option()}"
     :revert(shot, version) => "revert s{shot} {version}"
+    :import(entries, may_add) => {
+      elements = entries.map(entry => entry.element()).join("")
+      write_file(file, "<ColorCorrectionCollection>{elements}</ColorCorrectionCollection>")
+      "import {file} {if may_add { "--add" } else { "" }}"
+    }
   }
 }
 
@@ -94,18 +124,41 @@ fn edited(model: Model, step: Edit) -> Model? {
       next.shots[shot].push(Version { grade, origin: "reverted to v{version}" })
       next
     }
+    :import(entries, may_add) => imported(model, entries, may_add)
   }
+}
+
+fn imported(model: Model, entries: [Entry], may_add: Bool) -> Model? {
+  var next = model
+  for entry in entries {
+    (shot, grade) = (entry.shot, entry.grade())
+    if entries.count(other => other.shot == shot) > 1 or not model.allows(grade) { return none }
+    if shot == next.shots.size {
+      if not may_add { return none }
+      next.shots.push([Version { grade: neutral, origin: "added" }])
+    }
+
+    if describe((try next.shots[shot].last()).grade, in_bits: true)
+        != describe(grade, in_bits: true) {
+      next.shots[shot].push(Version { grade, origin: "imported" })
+    }
+  }
+
+  next
+}
+
+fn Model.allows(self, grade: Grade) -> Bool {
+  (power, saturation) = (@declared.power, @declared.saturation)
+  grade[6..9].all(value => power.0 <= value <= power.1) and saturation.0 <= grade[9] <= saturation.1
 }
 
 fn graded(model: Model, first: Int, last: Int, amounts: Amounts, origin: Str) -> Model? {
   if first > last or last >= model.shots.size { return none }
 
   var next = model
-  (power, saturation) = (model.declared.power, model.declared.saturation)
   for shot in first..=last {
     grade = amounts.onto((try model.shots[shot].last()).grade, is_relative: origin != "set")
-    if not grade[6..9].all(value => power.0 <= value <= power.1) { return none }
-    if not (saturation.0 <= grade[9] <= saturation.1) { return none }
+    if not model.allows(grade) { return none }
     next.shots[shot].push(Version { grade, origin })
   }
 
@@ -127,17 +180,25 @@ fn describe(grade: Grade, in_bits: Bool) -> Text {
 }
 
 // Returns what confirms the edit that the model has just taken.
-fn Model.receipt(self, step: Edit) -> Text {
+fn Model.receipt(self, step: Edit, before: Model) -> Text {
   match step {
-    :set(shot, _) | :adjust(shot, _) | :revert(shot, _) => {
-      count = @shots[shot].size
-      "s{shot} v{count} {describe(@shots[shot][count - 1].grade, in_bits: false)}\n"
-    }
+    :set(shot, _) | :adjust(shot, _) | :revert(shot, _) => @latest_line(shot)
     :ripple(first, last, _) => {
       noun = if first == last { "shot" } else { "shots" }
       "ripple {@ripples.size} touched {last - first + 1} {noun}\n"
     }
+    :import(entries, _) => {
+      changed =
+        entries.filter(entry => before.shots.get(entry.shot)?.size != @shots[entry.shot].size)
+      lines = changed.map(entry => @latest_line(entry.shot)).join("")
+      "{lines}import changed {changed.size} of {entries.size}\n"
+    }
   }
+}
+
+fn Model.latest_line(self, shot: Int) -> Text {
+  count = @shots[shot].size
+  "s{shot} v{count} {describe(@shots[shot][count - 1].grade, in_bits: false)}\n"
 }
 
 // Returns each question that can be asked about the shots, with its answer. Comparisons are only
@@ -197,16 +258,18 @@ test "every version, and every answer, matches a plain model" (
   scenarios.run(main.main, autostart: false, () => {
     _ = run_command("film init {declared.options}")
     _ = run_command("film session", input: "add s0\nadd s1\nadd s2\n")
-    added = Version { grade: [1.0, 1.0, 1.0, 0.0, 0.0, 0.0, 1.0, 1.0, 1.0, 1.0], origin: "added" }
+    added = Version { grade: neutral, origin: "added" }
     var model = Model { declared, shots: List.filled(3, [added]) }
     for steps in [first, second] {
-      var receipts = List<Text>()
-      for step in steps {
-        model = edited(model, step) else continue
-        receipts.push(model.receipt(step))
+      var commands = List<Text>(), receipts = List<Text>()
+      for index, step in steps {
+        commands.push(step.command(file: "{index}.ccc"))
+        next = edited(model, step) else continue
+        receipts.push(next.receipt(step, before: model))
+        model = next
       }
 
-      result = run_command("film session", input: script_of(steps.map(step => step.command())))
+      result = run_command("film session", input: script_of(commands))
       expect result.stdout == receipts.join("")
       expect result.exit_code == if receipts.size == steps.size { 0 } else { 1 }
       power_loss()
