@@ -1,4 +1,4 @@
-// Opens logs that the first release wrote. If one of these tests fails, then shows that people
+// Opens logs that earlier releases wrote. If one of these tests fails, then shows that people
 // already have would change (test/kept/README.md).
 import server/scenarios { power_loss, read_file_bytes, run_command, write_file }
 import ./helpers { expect_refusal, output }
@@ -6,18 +6,26 @@ import ./main
 
 const closed_files = embed "../test/kept/closed/"
 const crashed_files = embed "../test/kept/crashed/"
+const imported_files = embed "../test/kept/imported/"
+const reel: [u8] = embed "../test/kept/reel.ccc"
 const changes: [u8] = embed "../test/kept/changes.txt"
 const bits: [u8] = embed "../test/kept/bits.txt"
 
 table Kept | digest: Str {
   closed   | "4dc04f76b0350de3972ea1f86a98182010b70b8a52b0f60c8c4f3542c2301fcc\n"
   crashed  | "cc130735710f5aabc5dfc009b3bde0f908fc1b5f4b614f30ef103087af54bf3a\n"
+  imported | "3c974c81c948551d8cc817e87caf4a2b94213ddac7cb73215f04f80e343922fc\n"
 }
 
 // Runs a test with a kept show in the folder "film".
 fn with_kept(kept: Kept, scene: fn()) {
   scenarios.run(main.main, autostart: false, () => {
-    files = if kept is :closed { closed_files } else { crashed_files }
+    files: [(Str, [u8])] = match kept {
+      :closed => closed_files
+      :crashed => crashed_files
+      :imported => imported_files
+    }
+
     for (name, contents) in files { write_file("film/{name}", contents) }
     scene()
   })
@@ -88,6 +96,14 @@ test "the commands that made a kept show still give its bits" with scenarios {
     _ = output("init --power 0.25,3 --saturation 0.5,2")
     expect run_command("film session", input: changes).exit_code == 0
     expect output("digest") == Kept.closed.digest
+  })
+}
+
+test "a show from before imports takes one, and gets the kept bits" with scenarios {
+  with_kept(:closed, () => {
+    write_file("reel.ccc", reel)
+    _ = output("import reel.ccc --add")
+    expect output("digest") == Kept.imported.digest
   })
 }
 

@@ -1,0 +1,1 @@
+{"records":15,"checksum":2870689968}
