@@ -44,6 +44,9 @@ pub proof fn values_tell_grades_apart(a: Cdl, b: Cdl) {
 pub fn Cdl.bits(self) -> List<u64> { @values().map(value => value.bits()) }
 
 pub fn Cdl.has_same_bits(self, other: Cdl) -> Bool {
+  claim if result { identical(self, other) }
+  claim if identical(self, other) and every i in 0..10 { @values()[i].is_finite() } { result }
+
   (mine, theirs) = (@values(), other.values())
   for i in 0..10 {
     if mine[i].bits() != theirs[i].bits() { return false }

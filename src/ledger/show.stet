@@ -89,6 +89,10 @@ pub fn Show.find(self, name: Str) -> Size? {
 
 // Returns true if importing this would neither add a shot nor give it a version.
 pub fn Show.already_has(self, correction: Correction) -> Bool {
+  claim result == any shot in @shots {
+    shot.name == correction.name and identical(latest(shot), correction.grade)
+  }
+
   @find(correction.name) is some(at) and @shots[at].grade().has_same_bits(correction.grade)
 }
 
@@ -156,8 +160,15 @@ fn Show.ripple_refusal(self, ripple: Ripple) -> Refusal? {
 }
 
 fn Show.import_refusal(self, corrections: [Correction]) -> Refusal? {
+  claim (result is none) == can_import(corrections, @bounds)
+
   var named = Set<Text>()
-  for Correction { name, grade } in corrections {
+  for done, Correction { name, grade } in corrections {
+    invariant can_import(corrections[..done], @bounds)
+    invariant every other: Text {
+      named.has(other) == any i in 0..done { corrections[i].name == other }
+    }
+
     if named.has(name) { return :named_twice(name) }
     if @grade_refusal(name, grade) is some(reason) { return reason }
     named.add(name)
@@ -203,16 +214,40 @@ pub fn Show.apply(edit self, change: Change) {
         @shots[at].versions.push(Version { grade, origin: :rippled(@ripples.size) })
       }
     }
-    :import(corrections) => for correction in corrections { @import_one(correction) }
+    :import(corrections) => @import_all(corrections)
+  }
+}
+
+fn Show.import_all(edit self, corrections: [Correction]) {
+  proved require can_import(corrections, @bounds)
+  claim has_imported(old self, corrections, self)
+  claim keeps_history(old self, self) and identical(@ripples, old @ripples)
+
+  for done, correction in corrections {
+    invariant has_imported(old self, corrections[..done], self)
+    invariant keeps_history(old self, self) and identical(@ripples, old @ripples)
+
+    @import_one(correction)
   }
 }
 
 fn Show.add(edit self, name: Str) {
+  proved require not @positions.has(name)
+
   @positions[name] = @shots.size
   @shots.push(Shot { name, versions: [Version { grade: cdl.neutral, origin: :added }] })
 }
 
 fn Show.import_one(edit self, correction: Correction) {
+  proved require is_within(correction.grade, @bounds)
+  claim has_taken(old self, correction, self)
+  claim keeps_history(old self, self) and identical(@ripples, old @ripples)
+  claim @shots.size
+    == old @shots.size + if (old self).find(correction.name) is none { 1 } else { 0 }
+  claim every at, shot in @shots {
+    shot.name == correction.name or (at < old @shots.size and identical(shot, (old @shots)[at]))
+  }
+
   Correction { name, grade } = correction
   at = @find(name) else @shots.size
   if at == @shots.size { @add(name) }

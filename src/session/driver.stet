@@ -227,6 +227,8 @@ fn perform(edit ledger: Ledger, command: Command) {
 // An import that changes nothing stays out of the log, where it would lock out earlier releases.
 // But it does confirm the grades that it found, so those have to be safe on the disk.
 fn is_done_already(ledger: Ledger, change: Change) -> Bool {
+  claim if result { change is :import(corrections) and corrections.size == 0 }
+
   change is :import(corrections) and corrections.is_empty() and ledger.is_durable()
 }
 

@@ -1,7 +1,7 @@
 // Writes shots' current grades as an ASC CDL file.
 import xml
 import grade/cdl { Cdl, Rgb }
-import ledger/show { Shot }
+import ledger/show { Shot, latest }
 
 // What a shot has that the format can't hold.
 pub table Obstacle | description: Str {
@@ -15,6 +15,13 @@ pub data Unexportable { shot: Text, obstacle: Obstacle }
 
 // Returns one ColorCorrectionCollection, or fails for the first shot that can't be in it.
 pub fn collection(shots: [Shot]) -> Text {
+  claim succeeds == every shot in shots { fits(shot) }
+  claim if fails Unexportable(e) {
+    any at, shot in shots {
+      shot.name == e.shot and not fits(shot) and every i in 0..at { fits(shots[i]) }
+    }
+  }
+
   for shot in shots {
     if obstacle(shot) is some(found) { fail Unexportable { shot: shot.name, obstacle: found } }
   }
@@ -66,4 +73,13 @@ fn color_text(color: Rgb) -> Text {
 fn number_text(value: F64) -> Text {
   // `without_exponent` drops the sign of a zero.
   if value.bits() == (-0.0).bits() { "-0" } else { value.without_exponent() }
+}
+
+// What ASC CDL can hold. The ten values are three slopes, three offsets, three powers and
+// saturation.
+spec fn fits(shot: Shot) -> Bool {
+  values = latest(shot).values()
+  not (any i in [0, 1, 2, 9] { values[i] < 0 })
+    and not (any i in [6, 7, 8] { values[i] <= 0 })
+    and xml.is_valid_text(shot.name)
 }
