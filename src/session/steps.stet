@@ -115,6 +115,28 @@ fn refused(show: Show, reason: Refusal) -> Refused {
   Refused { message: reports.refusal_text(show, reason) }
 }
 
+// Whatever the show had, an import that's accepted leaves each shot in the file with the file's
+// bits, even one that was left out of the log, and every other shot as it was. Nothing calls this,
+// and it's a function only because a claim can't edit a show.
+pub fn import_is_exact(show: Show, corrections: [Correction], may_add: Bool) -> ProofOnly<Bool> {
+  claim result
+
+  step = import_step(show, corrections, may_add) catch _ { return proof_only(true) }
+  :record(change) = step else return proof_only(false)
+  var now = copy show
+  now.apply(change) catch _ { return proof_only(false) }
+  proof_only(
+    (every correction in corrections {
+      now.find(correction.name) is some(at) and identical(latest(now.shots[at]), correction.grade)
+    })
+      and every at,
+    shot in show.shots {
+      (any correction in corrections { correction.name == shot.name })
+        or identical(now.shots[at], shot)
+    },
+  )
+}
+
 // The rest of this file says what commands mean. Only claims use it.
 
 pub spec fn asks_for(
