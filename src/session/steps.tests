@@ -1,0 +1,11 @@
+import grade/bounds
+
+// An earlier release took such names, and a show's own export has to import.
+test "add's rules for names don't apply to a shot that the show already has" {
+  var show = Show.new(bounds.usual)
+  corrections = [Correction { name: "d\u{200b}", grade: cdl.neutral }]
+  expect import_step(show, corrections, may_add: true) fails Refused { .. }
+
+  show.apply(:add("d\u{200b}"))
+  expect import_step(show, corrections, may_add: each(false, true)) == :record(:import([]))
+}
