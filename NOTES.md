@@ -77,5 +77,6 @@ None.
 - With `--add`, an id or an `--as` that `add` wouldn't take is refused with 1, unless the show
   already has that shot.
 - An import that changes no shot isn't logged, and its run doesn't count as changing the show.
-  Simulating a crash during one gives the current grades both times.
+  Simulating a crash during one gives the current grades both times. If the disk has no room to
+  repair the log after a crash, it fails as any change does, since those grades may not be safe.
 - FILE is found from the working folder. In a session its name can't have a space.

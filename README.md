@@ -56,6 +56,29 @@ Questions are answered while a session is open, and may see a change that it's s
 disk then refuses that change, it's taken back, and the next one gets its version number. So a grade
 is only final once the run that made it has confirmed it.
 
+## Exchanging ASC CDL files
+
+```sh
+grades film export > film.ccc                     # every shot's current grade
+grades film export sh010 sh020 > reel1.ccc        # or a run of shots
+grades film import reel1.ccc                      # each correction, to the shot that its id names
+grades film import dailies.cdl --add              # and add the shots that the show lacks
+grades film import A001C003.cc --as sh010         # a file's one correction, whatever its id
+```
+
+An export is exact, or it's refused and prints nothing. ASC CDL can't hold a slope or saturation
+below 0, a power of 0 or less, or a name that XML forbids.
+
+An import reads a .cc, .ccc or .cdl file in UTF-8, from anywhere that you can read. A correction
+gives all ten values, and **a missing SOPNode or SatNode means neutral ones.** A shot that already
+has those bits gains no version. The whole file is one change, so a single problem refuses all of
+it, and the show never needs the file again. Both commands work in a session, as does
+`crash import FILE`.
+
+**An earlier release can't open a show that has an import,** so upgrade the farm first. It exits
+with 3, and the show keeps all of its changes. An export, or an import that's refused or changes no
+shot, doesn't have that effect. This release opens every earlier one's shows.
+
 ## Copying a show
 
 **Copy the whole folder.** The log is in grades.0 and grades.1, and extent.grades says how far it
@@ -88,10 +111,13 @@ These hold for a show, whatever changes it's given:
   change, and leaves every other shot as it was. The show's record of which shots it touched has
   exactly those.
 - A revert adds a version with exactly the bits of the chosen one.
+- An import leaves each shot that it names with exactly its correction's bits, and every other shot
+  as it was. A shot gains one version if its bits differ, and none if they don't. The only shots
+  that it adds are ones that it names, and each starts neutral.
 - No change alters or removes an earlier version, and a refused change alters nothing.
 - A change is refused only if it would break a bound or make a value that isn't finite, if its shot
-  or version doesn't exist, if its range runs backward, if it reuses a name, or if the log can't
-  save it.
+  or version doesn't exist, if its range runs backward, if it reuses a name or imports one twice,
+  or if the log can't save it.
 - A run makes a change if and only if the log accepts it, and gives it to the log at most once. If
   the disk fails, the log may keep a change without accepting it, and the run then warns of that.
   The warning is only tested.
@@ -101,20 +127,25 @@ These hold for a show, whatever changes it's given:
   to its extent only once the log has accepted it. That the right extent is saved in
   extent.grades, and is the one that a later run checks, is only tested.
 
-These hold for a command, once its words have been read:
+These hold for a command, once its words and any file that it names have been read:
 
 - It makes the change that it asks for, once: on the shots that it names, with the values that it
   gives, and with a shot's other values left alone. If the show allows that change, the command's
   own checks don't refuse it. A question never becomes a change.
-- Nothing is printed to confirm a change until the log has accepted it.
+- An import adds a shot only with `--add`, and only under a name that `add` would take.
+- Nothing is printed to confirm a change until the log has accepted it, apart from an import that
+  changes no shot, which needn't be logged.
+- An export of some shots is refused if and only if ASC CDL can't hold one of them, and its refusal
+  is for the first. Choosing those shots is only tested.
 - `init` logs the bounds that it's given, and the usual ones for any that are left out.
 - A session doesn't go on to its next line once a simulated crash has reported other grades.
 - A strict session doesn't go on to its next line once one has been refused.
 - A line with no newline is never run. Splitting the input into lines is only tested.
 
-The proofs stop at the log's library, at the words that are typed and at the text that's printed.
-Checking a change and applying it in memory are proved not to panic. Elsewhere, indexes and sums are
-checked as the program runs, and one that failed would stop it with exit code 101.
+The proofs stop at the log's library, at the words that are typed, at the XML that's read and at the
+text that's printed. Checking a change and applying it in memory are proved not to panic. Elsewhere,
+indexes and sums are checked as the program runs, and one that failed would stop it with exit code
+101.
 
 ## What's only tested
 
@@ -131,6 +162,9 @@ checked as the program runs, and one that failed would stop it with exit code 10
 - Reading commands, and that a session reads a line as the command line reads the same words.
 - That a question is answered about the right shot, version or ripple, and all that's printed,
   including the digest. The tests compare the whole program with two independent models.
+- Reading and writing ASC CDL, and so that an export reads back with the same bits. The tests try
+  floats of every size, and check 20,000 exported grades with Python's XML parser.
+- That an import adds shots in its file's order, and is there whole or not at all after a crash.
 - That a simulated crash tears a write, judges the result rightly and leaves the show's files alone.
 - The exit codes.
 - Two runs at once, and that questions are answered while other runs make changes.
@@ -141,7 +175,8 @@ checked as the program runs, and one that failed would stop it with exit code 10
 |-|-|
 | src/grade | The arithmetic of grades, and their bounds |
 | src/ledger | The engine: shots, versions, the log, its extent, the digest and simulated crashes |
-| src/session | The commands, and what they print |
+| src/session | The commands, what they print, and ASC CDL files |
 
 All versions are held in memory. A show with 3,000 shots, 100,000 changes and a million versions
-had a 15 MB log, and opened in 0.2 s and 140 MB.
+had a 15 MB log, and opened in 0.2 s and 140 MB. Importing or exporting 20,000 corrections took
+0.1 s.
