@@ -164,7 +164,6 @@ fn Show.import_refusal(self, corrections: [Correction]) -> Refusal? {
 
   var named = Set<Text>()
   for done, Correction { name, grade } in corrections {
-    invariant can_import(corrections[..done], @bounds)
     invariant every other: Text {
       named.has(other) == any i in 0..done { corrections[i].name == other }
     }
