@@ -177,7 +177,8 @@ fn Show.import_refusal(self, corrections: [Correction]) -> Refusal? {
 }
 
 fn Show.grade_refusal(self, name: Str, grade: Cdl) -> Refusal? {
-  :out_of_bounds(name, try @bounds.breach(grade))
+  breach = try @bounds.breach(grade)
+  :out_of_bounds(name, breach)
 }
 
 // Makes the change, or fails with a Refusal.
