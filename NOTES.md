@@ -67,8 +67,8 @@ None.
   permission to write in the folder.
 - An export's range follows a ripple's rules, and giving only one end is malformed. A show with no
   shots exports an empty collection. A slope or saturation of -0 isn't below 0, so it's exported.
-- An import reads its file as UTF-8, whatever encoding it declares. A namespace prefix that isn't
-  declared makes it ill-formed.
+- An import reads its file as UTF-8, whatever encoding it declares. An element's prefix is
+  ignored, even if it isn't declared.
 - Description, InputDescription, ViewingDescription and MediaRef are ignored anywhere inside the
   root, with all that they hold. Any other text that isn't in a value is refused.
 - A correction's nodes, and a node's values, can come in any order. A ColorDecision can hold any

@@ -136,7 +136,7 @@ These hold for a command, once its words and any file that it names have been re
 - Nothing is printed to confirm a change until the log has accepted it, apart from an import that
   changes no shot, which needn't be logged.
 - An export of some shots is refused if and only if ASC CDL can't hold one of them, and its refusal
-  is for the first. Choosing those shots is only tested.
+  is for the first. Choosing those shots, and which characters XML forbids, are only tested.
 - `init` logs the bounds that it's given, and the usual ones for any that are left out.
 - A session doesn't go on to its next line once a simulated crash has reported other grades.
 - A strict session doesn't go on to its next line once one has been refused.
@@ -179,4 +179,4 @@ indexes and sums are checked as the program runs, and one that failed would stop
 
 All versions are held in memory. A show with 3,000 shots, 100,000 changes and a million versions
 had a 15 MB log, and opened in 0.2 s and 140 MB. Importing or exporting 20,000 corrections took
-0.1 s.
+0.2 s at most.

@@ -1,7 +1,7 @@
 // Writes shots' current grades as an ASC CDL file.
-import xml
 import grade/cdl { Cdl, Rgb }
 import ledger/show { Shot, latest }
+import ./xml_reader
 
 // What a shot has that the format can't hold.
 pub table Obstacle | description: Str {
@@ -39,7 +39,7 @@ fn obstacle(shot: Shot) -> Obstacle? {
   if slope.red < 0 or slope.green < 0 or slope.blue < 0 { return :slope }
   if power.red <= 0 or power.green <= 0 or power.blue <= 0 { return :power }
   if saturation < 0 { return :saturation }
-  if not xml.is_valid_text(shot.name) { return :forbidden_name }
+  if not xml_reader.can_hold(shot.name) { return :forbidden_name }
   none
 }
 
@@ -61,7 +61,6 @@ fn correction(shot: Shot) -> Text {
     """
 }
 
-// `xml.escape` would change an apostrophe too.
 fn escaped(name: Str) -> Text {
   name.replace("&", "&amp;").replace("<", "&lt;").replace(">", "&gt;").replace("\"", "&quot;")
 }
@@ -81,5 +80,5 @@ spec fn fits(shot: Shot) -> Bool {
   values = latest(shot).values()
   not (any i in [0, 1, 2, 9] { values[i] < 0 })
     and not (any i in [6, 7, 8] { values[i] <= 0 })
-    and xml.is_valid_text(shot.name)
+    and xml_reader.can_hold(shot.name)
 }

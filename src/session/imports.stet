@@ -1,32 +1,21 @@
 // Reads the corrections in an ASC CDL file. Whether a show can take them is for others to say.
 import scan
 import unicode
-import xml
 import grade/cdl { Cdl, Rgb }
 import ledger/show { Correction }
+import ./xml_reader { Event, Reader }
 
 // `shot` is the one whose correction has the problem.
 pub data BadFile { problem: Text, line: Int? = none, shot: Text? = none }
 
 const ignored: List<Text> = ["Description", "InputDescription", "ViewingDescription", "MediaRef"]
 
-// Nothing here recurses, so a file can nest as deeply as it likes.
-const limits = xml.Limits {
-  skip_doctype: false,
-  max_depth: Int.max_value(),
-  max_attributes: Int.max_value(),
-}
-
 // Returns the file's corrections in order. If there's a `stand_in`, it's the only one's id.
 pub fn corrections(contents: [u8], stand_in: Text?) -> List<Correction> {
   source = contents.utf8() else fail BadFile { problem: "it isn't UTF-8" }
-  if has_late_declaration(source) {
-    fail BadFile { problem: "it has white space before its XML declaration" }
-  }
-
-  var parser = Parser { source, reader: xml.new_reader(source, limits), stand_in }
-  parser.read_document() catch xml.ParseError(e) {
-    fail BadFile { problem: "{e.kind.message}", line: e.line, shot: parser.shot }
+  var parser = Parser { reader: Reader.new(source), stand_in }
+  parser.read_document() catch scan.ParseError(e) {
+    fail BadFile { problem: e.message, line: e.line, shot: parser.shot }
   }
 
   if stand_in is some(shot) and parser.found.size != 1 {
@@ -36,16 +25,9 @@ pub fn corrections(contents: [u8], stand_in: Text?) -> List<Correction> {
   take parser.found
 }
 
-// That isn't well-formed, but the library lets it pass.
-fn has_late_declaration(source: Str) -> Bool {
-  text = source.trim_prefix("\u{feff}")
-  not text.starts_with("<") and text.words().first() == "<?xml"
-}
-
 // Each `read_` method but the first starts just after an element's start tag, and reads to its end.
 type Parser {
-  source: Str,
-  reader: xml.Reader,
+  reader: Reader,
   stand_in: Text?,
   shot: Text? = none,  // while a correction is being read
   found: List<Correction> = [],
@@ -93,7 +75,7 @@ fn Parser.read_correction(edit self) {
 }
 
 fn Parser.id(self) -> Text {
-  if @reader.attribute("id") is some(id) and not id.is_empty() { return id }
+  if @reader.attributes.get("id") is some(id) and not id.is_empty() { return id }
   fail @bad("a correction has no id")
 }
 
@@ -115,7 +97,7 @@ fn Parser.read_numbers(edit self, name: Str, count: Int) -> List<F64> {
   var text = ""
   while @next_event() is some(event) {
     if event is :open { fail @misplaced(name) }
-    text.add(@reader.text())
+    text.add(@reader.text)
   }
 
   words = unicode.words(text)
@@ -136,14 +118,14 @@ fn Parser.next_child(edit self, parent: Str, allowed: [Str]) -> Bool {
     }
 
     // These could be numbers that have lost their tags, which mustn't pass for a neutral grade.
-    if not @reader.text().chars.all(c => c.is_space()) { fail @bad("text can't be in {parent}") }
+    if not @reader.text.chars.all(c => c.is_space()) { fail @bad("text can't be in {parent}") }
   }
 
   false
 }
 
 // Returns the open element's next text or start tag that isn't ignored, or none at its end.
-fn Parser.next_event(edit self) -> xml.EventKind? {
+fn Parser.next_event(edit self) -> Event? {
   depth = @reader.depth()
   loop {
     event = @reader.next() else panic("a document ended inside an element")
@@ -158,5 +140,5 @@ fn Parser.misplaced(self, parent: Str) -> BadFile {
 }
 
 fn Parser.bad(self, problem: Str) -> BadFile {
-  BadFile { problem, line: scan.position(@source, @reader.tag_offset()).line, shot: @shot }
+  BadFile { problem, line: @reader.line(), shot: @shot }
 }

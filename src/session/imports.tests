@@ -58,7 +58,7 @@ test "comments, namespaces, attributes and descriptions are ignored" {
       <InputDescription>LogC</InputDescription><ViewingDescription/>
       <ColorDecision>
         <MediaRef ref="A001.mov"/>
-        <c:ColorCorrection name="y" c:id="z" id="a">
+        <c:ColorCorrection name="y" c:id="z" undeclared:note="x" id="a">
           <Description>not <b>{clip(sat)}</b> <Description/>this</Description>
           {sop.replace("<Slope>1", "<Description>5</Description><Slope unit='x'>1<MediaRef/>")}
           <?tool hint?>{sat}
@@ -121,8 +121,7 @@ test "a problem outside any correction names no shot" {
     ("<ColorCorrection id=''/>", "a correction has no id"),
     ("<!DOCTYPE ColorCorrection>{a}", "a DOCTYPE where none is allowed"),
     ("{a}{a}", "more than one root element, or text outside the root element"),
-    ("<c:ColorCorrection id='a'/>", "a prefix that isn't declared"),
-    ("\n<?xml version='1.0'?>{a}", "it has white space before its XML declaration"),
+    ("\n<?xml version='1.0'?>{a}", "an XML declaration that isn't at the very start"),
   )
 
   refusal = refusal_of(file)
