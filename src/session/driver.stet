@@ -191,6 +191,11 @@ fn perform(edit ledger: Ledger, command: Command) {
       and asks_for(command, corrections, old ledger.show, change)
   }
 
+  claim before is_done_already(_, change) {
+    last corrections_for returned corrections
+      and asks_for(command, corrections, old ledger.show, change)
+  }
+
   claim Ledger.record.calls.size <= 1
   claim before io.write_stdout(_) {
     if command.writes() { Ledger.record returned _ or is_done_already returned true }
