@@ -20,6 +20,9 @@ None.
     into its own show changes nothing.
 11. An import is there whole or not at all, through any crash, and alters no shot that it doesn't
     name.
+12. A new shot is exactly where I put it, and the other shots keep their order among themselves.
+13. Two shows with the same shots in the same order, and the same versions, have the same digest,
+    whichever way their shots were added.
 
 ## Other rules
 - Each show declares its bounds when it's created, and keeps them for good. The defaults are 0.1 to
@@ -28,8 +31,11 @@ None.
   only passes by rounding: from a power of 1, `adjust --power -0.9` is refused at a bound of 0.1.
   `set` reaches a bound exactly.
 - A relative change adds, for all ten values.
-- A run of shots goes from one to another, both included, in the order that they were added. Shots
-  can't be moved, renamed or removed.
+- A run of shots goes from one to another, both included, in the order that `list` gives at the
+  time. Shots can't be moved, renamed or removed.
+- A shot that's added inside an earlier ripple's range doesn't get that ripple, and `touched`
+  doesn't list it.
+- If an `add` has both a name that's taken and an OTHER that's missing, its refusal names OTHER.
 - Names are compared by their bytes. So `café` with its accent typed as one character, and as two,
   are two shots.
 - A shot starts at version 1, with a slope, power and saturation of 1 and an offset of 0. So
