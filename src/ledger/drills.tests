@@ -44,6 +44,7 @@ test "each kind of change is lost if it's torn, and kept if it's written" {
   for last in 0..10 {
     changes: List<Change> = [
       :add("{last}"),
+      :insert("late{last}", last),
       :set(last, cdl.neutral),
       :adjust(0, delta),
       :ripple(Ripple { first: 0, last, delta }),

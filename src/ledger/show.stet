@@ -6,7 +6,7 @@ must not panic
 import grade/bounds { Bounds, Breach, is_within }
 import grade/cdl { Cdl }
 
-// A change names a shot by its position in the show, unless it may add that shot.
+// A change names a shot by its position in the show at the time, unless it may add that shot.
 pub type Change =
   | add(name: Text)
   | set(shot: Size, grade: Cdl)
@@ -14,6 +14,7 @@ pub type Change =
   | revert(shot: Size, version: Int)
   | ripple(Ripple)
   | import(List<Correction>)
+  | insert(name: Text, at: Size)  // The shots from `at` on each move one position later.
 
 // A whole grade for the shot with this name. An import adds the shot if the show lacks it.
 pub data Correction { name: Text, grade: Cdl }
@@ -48,8 +49,9 @@ pub fn Shot.grade_at(self, version: Int) -> Cdl? {
 
 pub type Show {
   pub readonly bounds: Bounds,
-  pub readonly shots: List<Shot> = [],
-  pub readonly ripples: List<Ripple> = [],  // They're numbered from 1, like versions.
+  pub readonly shots: List<Shot> = [],  // in the order of the cut
+  // They're numbered from 1, like versions, and have the positions that their shots had then.
+  pub readonly ripples: List<Ripple> = [],
   positions: Map<Text, Size> = Map(),
 }
   // No version of any shot is outside the show's bounds.
@@ -61,16 +63,15 @@ pub type Show {
   claim every name, at in @positions { at < @shots.size and @shots[at].name == name }
   claim every at, shot in @shots { @positions.get(shot.name) == at }
 
-  // The shots whose history has a ripple are exactly those in its range.
+  // As many shots have a ripple in their history as its range had, and none is before that range.
   claim every ripple in @ripples { ripple.first <= ripple.last < @shots.size }
   claim every index, ripple in @ripples {
-    every at in ripple.first..ripple.last + 1 { was_rippled(@shots[at], index + 1) }
+    count_rippled(@shots, index + 1) == ripple.last - ripple.first + 1
   }
   claim every at, shot in @shots {
     every version in shot.versions {
       if version.origin is :rippled(number) {
-        1 <= number <= @ripples.size
-          and @ripples[number - 1].first <= at <= @ripples[number - 1].last
+        1 <= number <= @ripples.size and @ripples[number - 1].first <= at
       }
     }
   }
@@ -105,7 +106,8 @@ pub fn Show.touched_by(self, number: Int) -> List<Touch>? {
   claim if result is some(touches) {
     touches.size == @ripples[number - 1].last - @ripples[number - 1].first + 1
       and every i, touch in touches {
-        touch.shot == @ripples[number - 1].first + i
+        touch.shot < @shots.size
+          and (every j in 0..i { touches[j].shot < touch.shot })
           and 1 <= touch.version <= @shots[touch.shot].versions.size
           and @shots[touch.shot].versions[touch.version - 1].origin == :rippled(number)
       }
@@ -114,10 +116,13 @@ pub fn Show.touched_by(self, number: Int) -> List<Touch>? {
   if not (1 <= number <= @ripples.size) { return none }
   ripple = @ripples[number - 1]
   var touches = List<Touch>()
-  for at in ripple.first..ripple.last + 1 {
-    index = @shots[at].versions.find_where(version => version.origin == :rippled(number))
-      else panic("a ripple left no version in a shot of its range")
+
+  // Shots that were inserted since then may have moved the ripple's own later, and spread them out.
+  for at in ripple.first..@shots.size {
+    index =
+      @shots[at].versions.find_where(version => version.origin == :rippled(number)) else continue
     touches.push(Touch { shot: at, version: index + 1 })
+    if touches.size == ripple.last - ripple.first + 1 { break }
   }
 
   touches
@@ -128,7 +133,8 @@ pub fn Show.refusal(self, change: Change) -> Refusal? {
   claim (result is none) == is_allowed(self, change)
 
   match change {
-    :add(name) => if @positions.has(name) { :name_taken(name) } else { none }
+    :add(name) => @name_refusal(name)
+    :insert(name, at) => if at > @shots.size { :no_such_position } else { @name_refusal(name) }
     :set(at, grade) => {
       shot = @shots.get(at) else return :no_such_position
       @grade_refusal(shot.name, grade)
@@ -144,6 +150,10 @@ pub fn Show.refusal(self, change: Change) -> Refusal? {
     :ripple(ripple) => @ripple_refusal(ripple)
     :import(corrections) => @import_refusal(corrections)
   }
+}
+
+fn Show.name_refusal(self, name: Str) -> Refusal? {
+  if @positions.has(name) { :name_taken(name) } else { none }
 }
 
 fn Show.ripple_refusal(self, ripple: Ripple) -> Refusal? {
@@ -197,7 +207,8 @@ pub fn Show.apply(edit self, change: Change) {
   if @refusal(change) is some(reason) { fail reason }
 
   match change {
-    :add(name) => @add(name)
+    :add(name) => @insert(name, @shots.size)
+    :insert(name, at) => @insert(name, at)
     :set(at, grade) => @shots[at].versions.push(Version { grade, origin: :set })
     :adjust(at, delta) => {
       grade = @shots[at].grade().moved(delta)
@@ -231,11 +242,18 @@ fn Show.import_all(edit self, corrections: [Correction]) {
   }
 }
 
-fn Show.add(edit self, name: Str) {
-  proved require not @positions.has(name)
+fn Show.insert(edit self, name: Str, at: Size) {
+  proved require not @positions.has(name) and at <= @shots.size
 
-  @positions[name] = @shots.size
-  @shots.push(Shot { name, versions: [Version { grade: cdl.neutral, origin: :added }] })
+  // Adding at the end moves nothing, and mustn't take longer as the show grows.
+  if at < @shots.size {
+    for _, edit position in @positions {
+      if position >= at { position += 1 }
+    }
+  }
+
+  @positions[name] = at
+  @shots.insert(at, Shot { name, versions: [Version { grade: cdl.neutral, origin: :added }] })
 }
 
 fn Show.import_one(edit self, correction: Correction) {
@@ -250,7 +268,7 @@ fn Show.import_one(edit self, correction: Correction) {
 
   Correction { name, grade } = correction
   at = @find(name) else @shots.size
-  if at == @shots.size { @add(name) }
+  if at == @shots.size { @insert(name, at) }
   if not @shots[at].grade().has_same_bits(grade) {
     @shots[at].versions.push(Version { grade, origin: :imported })
   }
@@ -261,6 +279,7 @@ fn Show.import_one(edit self, correction: Correction) {
 pub spec fn is_allowed(show: Show, change: Change) -> Bool {
   match change {
     :add(name) => every shot in show.shots { shot.name != name }
+    :insert(name, at) => at <= show.shots.size and every shot in show.shots { shot.name != name }
     :set(at, grade) => at < show.shots.size and is_within(grade, show.bounds)
     :adjust(at, delta) => at < show.shots.size and can_move(show.shots[at], delta, show.bounds)
     :revert(at, version) => at < show.shots.size and 1 <= version <= show.shots[at].versions.size
@@ -283,6 +302,10 @@ spec fn was_rippled(shot: Shot, number: Int) -> Bool {
   any version in shot.versions { version.origin is :rippled(made_by) and made_by == number }
 }
 
+spec fn count_rippled(shots: [Shot], number: Int) -> Int {
+  shots.count(shot => was_rippled(shot, number))
+}
+
 spec fn can_move(shot: Shot, delta: Cdl, bounds: Bounds) -> Bool {
   is_within(latest(shot).moved(delta), bounds)
 }
@@ -290,6 +313,7 @@ spec fn can_move(shot: Shot, delta: Cdl, bounds: Bounds) -> Bool {
 pub spec fn has_effect(was: Show, change: Change, now: Show) -> Bool {
   match change {
     :add(name) => identical(now.shots, was.shots + [new_shot(name)])
+    :insert(name, at) => identical(now.shots, was.shots[..at] + [new_shot(name)] + was.shots[at..])
     :set(at, grade) =>
       changes_only(was, now, at, at) and gains(was.shots[at], now.shots[at], grade, :set)
     :adjust(at, delta) => changes_only(was, now, at, at)
@@ -314,9 +338,10 @@ pub spec fn has_effect(was: Show, change: Change, now: Show) -> Bool {
   }
 }
 
-// Each shot that's named takes its grade, and any other is one that was there, as it was.
+// No shot moves. Each that's named takes its grade, and any other is one that was there, as it was.
 spec fn has_imported(was: Show, corrections: [Correction], now: Show) -> Bool {
   now.shots.size >= was.shots.size
+    and (every at, shot in was.shots { now.shots[at].name == shot.name })
     and (every correction in corrections { has_taken(was, correction, now) })
     and every at, shot in now.shots {
       (any correction in corrections { correction.name == shot.name })
@@ -354,13 +379,17 @@ spec fn gains(was: Shot, now: Shot, grade: Cdl, origin: Origin) -> Bool {
   identical(now.versions, was.versions + [Version { grade, origin }])
 }
 
-// Whatever the change, nothing that was recorded is altered or lost.
+// Whatever the change, nothing that was recorded is altered or lost, and the shots that were there
+// keep their order.
 pub spec fn keeps_history(was: Show, now: Show) -> Bool {
   identical(now.bounds, was.bounds)
     and now.shots.size >= was.shots.size
-    and every at, shot in was.shots {
-      now.shots[at].name == shot.name
+    and every i, shot in was.shots {
+      now.find(shot.name) is some(at)
+        and (every earlier in was.shots[..i] {
+          now.find(earlier.name) is some(other) and other < at
+        })
         and now.shots[at].versions.size >= shot.versions.size
-        and every i, version in shot.versions { identical(now.shots[at].versions[i], version) }
+        and every v, version in shot.versions { identical(now.shots[at].versions[v], version) }
     }
 }

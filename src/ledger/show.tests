@@ -84,6 +84,33 @@ test "a ripple that one shot can't take changes none of them" {
   expect show.ripples.is_empty()
 }
 
+test "a shot is inserted at any position, and every shot is still found" {
+  var show = three_shots()
+  (at, names): (Size, Text) = each((0, "xabc"), (1, "axbc"), (2, "abxc"), (3, "abcx"))
+  show.apply(:insert("x", at))
+  expect show.shots.map(shot => shot.name).join("") == names
+  expect show.shots[at].versions == [Version { grade: neutral, origin: :added }]
+  for position, shot in show.shots { expect show.find(shot.name) == position }
+}
+
+test "an insert can't move a shot, or leave a gap" {
+  var show = three_shots()
+  expect show.apply(:insert("c", 0)) fails :name_taken("c")
+  expect show.apply(:insert("x", 4)) fails :no_such_position
+  expect show.shots.map(shot => show.find(shot.name)) == [0, 1, 2]
+}
+
+test "an inserted shot takes part in later ripples, and not in earlier ones" {
+  var show = three_shots()
+  show.apply(ripple_of(0, 1, 0.5))
+  show.apply(:insert("inside", 1))
+  show.apply(:insert("ahead", 0))
+  show.apply(ripple_of(2, 4, 1))
+  expect saturations(show) == [[1.0], [1.0, 1.5], [1.0, 2.0], [1.0, 1.5, 2.5], [1.0, 2.0]]
+  expect show.touched_by(1) == [Touch { shot: 1, version: 2 }, Touch { shot: 3, version: 2 }]
+  expect show.touched_by(2)?.size == 3
+}
+
 fn import_of(saturations: [(Text, F64)]) -> Change {
   :import(saturations.map(((name, saturation)) => Correction {
     name,

@@ -18,6 +18,8 @@ fn grade_a_show() -> Show {
   ledger.record(:adjust(0, delta))
   ledger.record(:ripple(Ripple { first: 0, last: 1, delta }))
   ledger.record(:revert(0, 2))
+  ledger.record(:insert("late", 2))
+  ledger.record(:adjust(2, delta))
   ledger.record(:import(["e", "c", "d"].map(name => Correction { name, grade: delta })))
   expect ledger.record(:adjust(1, Cdl { ..no_change, saturation: 9 })) fails
   ledger.show

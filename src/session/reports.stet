@@ -93,7 +93,8 @@ fn number_text(value: F64, style: Style) -> Text {
 pub fn receipt(show: Show, change: Change, offered: Size) -> Text {
   match change {
     :add(_) => latest_line(show.shots[show.shots.size - 1], plain)
-    :set(at, _) | :adjust(at, _) | :revert(at, _) => latest_line(show.shots[at], plain)
+    :insert(_, at) | :set(at, _) | :adjust(at, _) | :revert(at, _) =>
+      latest_line(show.shots[at], plain)
     :ripple(ripple) => {
       count = (ripple.last - ripple.first + 1).with_noun("shot", "shots")
       "ripple {show.ripples.size} touched {count}\n"

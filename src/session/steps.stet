@@ -147,6 +147,7 @@ pub spec fn asks_for(
 ) -> Bool {
   match change {
     :add(name) => command is :add(given) and name == given
+    :insert(_, _) => false
     :set(at, grade) => command is :set(name, controls)
       and is_named(show, at, name)
       and takes_values(grade, controls, otherwise: latest(show.shots[at]))
