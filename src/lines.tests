@@ -28,6 +28,9 @@ test "a mistake gets the same words in a session as on the command line" with sc
     ("set a --gain 1 --gain 1", "unknown option --gain"),
     ("polish a --slope 1 --slope 1", "unknown command polish"),
     ("show -- --a --a", "VERSION has to be an integer"),
+    ("add d --after a --after=b", "--after was given twice"),
+    ("add d --before a --before a", "--before was given twice"),
+    ("add d --after a --before b", "give --after or --before, but not both"),
     ("adjust a", "give --slope, --offset, --power or --saturation"),
   )
 
@@ -59,7 +62,7 @@ test "any option can be repeated in a session only if it can on the command line
       }
     }
 
-    expect refused == 15
+    expect refused == 17
   })
 }
 
@@ -99,6 +102,8 @@ table Piece  | words: Str {
   power      | "--power 0.5,2"
   saturation | "--saturation -0"
   bits       | "--bits"
+  after      | "--after a"
+  before     | "--before"
   unknown    | "--gain"
   end        | "--"
   help       | "-h"

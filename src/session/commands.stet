@@ -9,7 +9,7 @@ import server/account
 
 pub type Command =
   | init(Declaration)  // start a show, and declare its bounds
-  | add(shot: NewName)  // add a shot at the end, with a neutral grade
+  | add(shot: NewName, Placement)  // add a shot with a neutral grade, at the end or beside another
   | set(shot: Text, Controls)  // give a shot these values, and keep its others
   | adjust(shot: Text, Controls)  // add these amounts to a shot's values
   | ripple(first: Text, last: Text, Controls)  // add these amounts to every shot from FIRST to LAST
@@ -30,7 +30,7 @@ pub Command is cli.Cli
 pub fn Command.writes(self) -> Bool {
   match self {
     :init(_) | :session(_) | :import(_, _) => true
-    :add(_) | :set(_, _) | :adjust(_, _) | :ripple(_, _, _) | :revert(_, _) => true
+    :add(_, _) | :set(_, _) | :adjust(_, _) | :ripple(_, _, _) | :revert(_, _) => true
     :show(_, _, _) | :list(_) | :history(_, _) | :compare(_, _, _, _) | :touched(_) => false
     :digest | :export(_) => false
   }
@@ -84,6 +84,13 @@ fn is_one_word(name: Str) -> Bool {
     and not name.chars.any(c => c.is_space() or c.is_unsafe_to_print())
     and account.is_visible_name(name)
 }
+
+pub data Placement {
+  after: Text?,   // put it directly after this shot
+  before: Text?,  // put it directly before this shot
+} where after is none or before is none, "give --after or --before, but not both"
+
+pub Placement is cli.Cli { after as "--after OTHER", before as "--before OTHER" }
 
 pub data Declaration {
   power: Limits?,       // the bounds of each channel's power (0.1,4 unless given)

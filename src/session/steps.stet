@@ -4,7 +4,7 @@ import ledger/digest
 import ledger/show {
   Change, Correction, Refusal, Ripple, Shot, Show, can_import, is_allowed, latest,
 }
-import ./commands { Channels, Command, Controls, NewName, Selection }
+import ./commands { Channels, Command, Controls, NewName, Placement, Selection }
 import ./exports
 import ./reports
 
@@ -33,7 +33,7 @@ pub fn step_for(show: Show, command: Command, corrections: [Correction]) -> Step
   match command {
     :init(_) => fail Refused { message: "the show already exists" }
     :session(_) => fail Refused { message: "this is already a session" }
-    :add(name) => checked(show, :add(name))
+    :add(name, placement) => checked(show, addition(show, name, placement))
     :set(name, controls) => {
       at = position(show, name)
       checked(show, :set(at, controls.over(show.shots[at].grade())))
@@ -66,6 +66,13 @@ pub fn step_for(show: Show, command: Command, corrections: [Correction]) -> Step
     :digest => :print("{digest.of(show)}\n")
     :export(selection) => :print(exported(selected(show, selection)))
   }
+}
+
+// A plain `add` is logged as it always was, so earlier releases can still open the show.
+fn addition(show: Show, name: Text, placement: Placement) -> Change {
+  if placement.after is some(other) { return :insert(name, position(show, other) + 1) }
+  if placement.before is some(other) { return :insert(name, position(show, other)) }
+  :add(name)
 }
 
 // The whole file is checked, but the log only needs the corrections that change something.
@@ -146,8 +153,11 @@ pub spec fn asks_for(
   change: Change,
 ) -> Bool {
   match change {
-    :add(name) => command is :add(given) and name == given
-    :insert(_, _) => false
+    :add(name) => command is :add(given, Placement { after: none, before: none }) and name == given
+    :insert(name, at) => command is :add(given, placement)
+      and name == given
+      and ((placement.after is some(previous) and at > 0 and is_named(show, at - 1, previous))
+        or (placement.before is some(next) and is_named(show, at, next)))
     :set(at, grade) => command is :set(name, controls)
       and is_named(show, at, name)
       and takes_values(grade, controls, otherwise: latest(show.shots[at]))

@@ -9,3 +9,11 @@ test "add's rules for names don't apply to a shot that the show already has" {
   show.apply(:add("d\u{200b}"))
   expect import_step(show, corrections, may_add: each(false, true)) == :record(:import([]))
 }
+
+test "a shot can be added beside one whose name add wouldn't take" {
+  other: Text = each("d\u{200b}", "-d")
+  var show = Show.new(bounds.usual)
+  show.apply(:add(other))
+  expect step_for(show, commands.parse(["add", "e", "--after={other}"]), [])
+    == :record(:insert("e", 1))
+}
