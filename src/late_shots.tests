@@ -1,6 +1,6 @@
 // Adding a shot at its place in the cut, with --after or --before.
-import server/scenarios { CommandResult, read_file_bytes, run_command, write_file }
-import ./helpers { expect_refusal, output, reel_of, with_show }
+import server/scenarios { CommandResult, power_loss, read_file_bytes, run_command, write_file }
+import ./helpers { expect_refusal, output, reel_of, script_of, with_show, with_twins }
 import ./main
 
 fn session(input: Str) -> CommandResult { run_command("film session", input) }
@@ -165,5 +165,41 @@ test "a late shot doesn't change what an earlier ripple touched" with scenarios 
     }
 
     expect output("show inside") == neutral_lines("inside")
+  })
+}
+
+// Each new shot goes beside one of those that are there, counted round from the start of the cut.
+data Arrival { beside: u8, is_after: Bool }
+
+test "a show has the same digest and export, whichever way its shots were added" (
+  arrivals: List<Arrival>,
+) with scenarios {
+  with_show(() => {
+    var cut: List<Text> = ["a", "b", "c"], lines = List<Text>()
+    for number, Arrival { beside, is_after } in arrivals {
+      at = Int(beside) % cut.size
+      lines.push("add s{number} {if is_after { "--after" } else { "--before" }} {cut[at]}")
+      cut.insert(if is_after { at + 1 } else { at }, "s{number}")
+    }
+
+    // One show takes the first of these before its late shots arrive.
+    (early, late): (Text, Text) = ("set b --slope 2\n", "ripple a c --offset 0.1\n")
+    expect session(early + script_of(lines) + late).exit_code == 0
+    power_loss()
+
+    _ = run_command("twin init")
+    in_order = script_of(cut.map(name => "add {name}"))
+    expect run_command("twin session", input: in_order + early + late).exit_code == 0
+    for question in ["digest", "export", "list"] {
+      expect output(question) == run_command("twin {question}").stdout
+    }
+  })
+}
+
+test "the digest tells a late shot's places apart" with scenarios {
+  with_twins(() => {
+    _ = output("add d --after b")
+    expect run_command("twin add d --before b").exit_code == 0
+    expect output("digest") != run_command("twin digest").stdout
   })
 }

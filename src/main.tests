@@ -242,6 +242,7 @@ test "a name can be in any script, with its accents and punctuation" with scenar
 
 table Sample | command: Str {
   add        | "film add d"
+  insert     | "film add e --before b"
   set        | "film set a --slope 2"
   adjust     | "film adjust a --slope 0.1"
   ripple     | "film ripple a c --slope 0.1"
@@ -258,7 +259,7 @@ const show_files: List<Text> = [
 const whole_show: List<Text> = ["film list", "film digest"]
 
 test "two commands at once act as if one ran after the other" with scenarios {
-  (first, second) = (each(Sample.all), each(Sample.adjust, Sample.show))
+  (first, second) = (each(Sample.all), each(Sample.adjust, Sample.insert, Sample.show))
   with_show(() => check_concurrent(first.command, second.command, reads: whole_show, busy: [
     "in use",
   ]))
@@ -274,7 +275,7 @@ test "a question isn't turned away by a change, even one that repairs the log" w
 }
 
 test "whatever fails, a change is made completely or not at all" with scenarios {
-  sample = each(Sample.add, Sample.set, Sample.adjust, Sample.ripple, Sample.revert)
+  sample = each(Sample.add, Sample.insert, Sample.set, Sample.adjust, Sample.ripple, Sample.revert)
   with_show(
     () => check_all_or_nothing(sample.command, reads: whole_show, ignored_files: show_files)
   )
@@ -360,6 +361,7 @@ test "a failure says that the change may have been saved only if that's in doubt
 const edits: List<Text> = [
   "ripple a c --slope 0.1",
   "adjust b --power 0.7",
+  "add d --after a",
   "revert a 1",
   "ripple a b --offset 1e-3",
 ]

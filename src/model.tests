@@ -4,7 +4,7 @@ import server/scenarios { power_loss, run_command, write_file }
 import ./helpers { script_of }
 import ./main
 
-type ShotNumber = Int where 0 <= it <= 3  // Shot 3 is unknown, until an import adds it.
+type ShotNumber = Int where 0 <= it <= 4  // Shots 3 and 4 are unknown, until they're added.
 type VersionNumber = Int where 0 <= it <= 4
 type Tenths = Int where -12 <= it <= 25
 type Amount = tenths(Tenths) | negative_zero
@@ -19,7 +19,10 @@ table Control | start: Int | count: Int {
 
 data Amounts { control: Control, channels: [Amount; 3] }
 
+type Place = last | after(ShotNumber) | before(ShotNumber)
+
 type Edit =
+  | add(ShotNumber, Place)
   | set(ShotNumber, Amounts)
   | adjust(ShotNumber, Amounts)
   | ripple(ShotNumber, ShotNumber, Amounts)
@@ -45,7 +48,8 @@ data Version { grade: Grade, origin: Text }
 
 data Model {
   declared: Declared,
-  shots: List<List<Version>>,
+  shots: Map<Int, List<Version>> = Map(),
+  cut: List<Int> = [],       // The shots' numbers, in order.
   ripples: List<Text> = [],  // What `touched` should print for each.
 }
 
@@ -89,6 +93,9 @@ fn Entry.element(self) -> Text {
 // Writes any file that the command needs, under this name.
 fn Edit.command(self, file: Str) -> Text {
   match self {
+    :add(shot, :last) => "add s{shot}"
+    :add(shot, :after(other)) => "add s{shot} --after s{other}"
+    :add(shot, :before(other)) => "add s{shot} --before s{other}"
     :set(shot, amounts) => "set s{shot} {amounts.option()}"
     :adjust(shot, amounts) => "adjust s{shot} {amounts.option()}"
     :ripple(first, last, amounts) => "ripple s{first} s{last} {amounts.option()}"
@@ -104,6 +111,7 @@ fn Edit.command(self, file: Str) -> Text {
 // Returns none if the edit should be refused.
 fn edited(model: Model, step: Edit) -> Model? {
   match step {
+    :add(shot, place) => added(model, shot, place)
     :set(shot, amounts) => graded(model, shot, shot, amounts, "set")
     :adjust(shot, amounts) => graded(model, shot, shot, amounts, "adjusted")
     :ripple(first, last, amounts) => {
@@ -111,7 +119,7 @@ fn edited(model: Model, step: Edit) -> Model? {
       var next = try graded(model, first, last, amounts, title)
       delta = amounts.onto([0.0; 10], is_relative: false)
       var report = "{title} added {describe(delta, in_bits: false)}\n"
-      for shot in first..=last {
+      for shot in try model.run(first, last) {
         report.add("s{shot} v{model.shots[shot].size} -> v{next.shots[shot].size}\n")
       }
 
@@ -128,14 +136,35 @@ fn edited(model: Model, step: Edit) -> Model? {
   }
 }
 
+fn added(model: Model, shot: Int, place: Place) -> Model? {
+  if model.cut.has(shot) { return none }
+
+  var next = Model { ..model, cut: [] }
+  for other in model.cut {
+    if place is :before(wanted) and wanted == other { next.cut.push(shot) }
+    next.cut.push(other)
+    if place is :after(wanted) and wanted == other { next.cut.push(shot) }
+  }
+
+  if place is :last { next.cut.push(shot) }
+  next.shots[shot] = [Version { grade: neutral, origin: "added" }]
+  if next.cut.has(shot) { next } else { none }
+}
+
+// Returns the shots from `first` to `last`, or none if there's no such run.
+fn Model.run(self, first: Int, last: Int) -> List<Int>? {
+  (from, to) = (try @cut.find(first), try @cut.find(last))
+  if from <= to { copy @cut[from..to + 1] } else { none }
+}
+
 fn imported(model: Model, entries: [Entry], may_add: Bool) -> Model? {
   var next = model
   for entry in entries {
     (shot, grade) = (entry.shot, entry.grade())
     if entries.count(other => other.shot == shot) > 1 or not model.allows(grade) { return none }
-    if shot == next.shots.size {
+    if not next.cut.has(shot) {
       if not may_add { return none }
-      next.shots.push([Version { grade: neutral, origin: "added" }])
+      next = try added(next, shot, :last)
     }
 
     if describe((try next.shots[shot].last()).grade, in_bits: true)
@@ -153,10 +182,8 @@ fn Model.allows(self, grade: Grade) -> Bool {
 }
 
 fn graded(model: Model, first: Int, last: Int, amounts: Amounts, origin: Str) -> Model? {
-  if first > last or last >= model.shots.size { return none }
-
   var next = model
-  for shot in first..=last {
+  for shot in try model.run(first, last) {
     grade = amounts.onto((try model.shots[shot].last()).grade, is_relative: origin != "set")
     if not model.allows(grade) { return none }
     next.shots[shot].push(Version { grade, origin })
@@ -182,10 +209,11 @@ fn describe(grade: Grade, in_bits: Bool) -> Text {
 // Returns what confirms the edit that the model has just taken.
 fn Model.receipt(self, step: Edit, before: Model) -> Text {
   match step {
-    :set(shot, _) | :adjust(shot, _) | :revert(shot, _) => @latest_line(shot)
+    :add(shot, _) | :set(shot, _) | :adjust(shot, _) | :revert(shot, _) => @latest_line(shot)
     :ripple(first, last, _) => {
       noun = if first == last { "shot" } else { "shots" }
-      "ripple {@ripples.size} touched {last - first + 1} {noun}\n"
+      count = @run(first, last)?.size else panic("a ripple had no run")
+      "ripple {@ripples.size} touched {count} {noun}\n"
     }
     :import(entries, _) => {
       changed =
@@ -205,8 +233,9 @@ fn Model.latest_line(self, shot: Int) -> Text {
 // made with a shot's latest version.
 fn Model.answers(self, in_bits: Bool) -> List<(Text, Text)> {
   var answers = List<(Text, Text)>(), listing = ""
-  for shot, versions in @shots {
+  for shot in @cut {
     var history = ""
+    versions = @shots[shot]
     (count, latest) = (versions.size, versions[versions.size - 1].grade)
     for index, version in versions {
       line = "v{index + 1} {describe(version.grade, in_bits)}"
@@ -258,8 +287,11 @@ test "every version, and every answer, matches a plain model" (
   scenarios.run(main.main, autostart: false, () => {
     _ = run_command("film init {declared.options}")
     _ = run_command("film session", input: "add s0\nadd s1\nadd s2\n")
-    added = Version { grade: neutral, origin: "added" }
-    var model = Model { declared, shots: List.filled(3, [added]) }
+    var model = Model { declared }
+    for shot in 0..3 {
+      model = added(model, shot, :last) else panic("the model refused a shot")
+    }
+
     for steps in [first, second] {
       var commands = List<Text>(), receipts = List<Text>()
       for index, step in steps {
