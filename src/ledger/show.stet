@@ -22,6 +22,9 @@ pub data Correction { name: Text, grade: Cdl }
 // One relative change for the shots from `first` to `last`, both included.
 pub data Ripple { first: Size, last: Size, delta: Cdl }
 
+// A ripple that's been made. It has the names of its ends, since an insert changes positions.
+pub data PastRipple { first: Text, last: Text, delta: Cdl }
+
 pub type Refusal =
   | name_taken(name: Text)
   | named_twice(name: Text)
@@ -49,9 +52,8 @@ pub fn Shot.grade_at(self, version: Int) -> Cdl? {
 
 pub type Show {
   pub readonly bounds: Bounds,
-  pub readonly shots: List<Shot> = [],  // in the order of the cut
-  // They're numbered from 1, like versions, and have the positions that their shots had then.
-  pub readonly ripples: List<Ripple> = [],
+  pub readonly shots: List<Shot> = [],          // in the order of the cut
+  pub readonly ripples: List<PastRipple> = [],  // They're numbered from 1, like versions.
   positions: Map<Text, Size> = Map(),
 }
   // No version of any shot is outside the show's bounds.
@@ -63,15 +65,13 @@ pub type Show {
   claim every name, at in @positions { at < @shots.size and @shots[at].name == name }
   claim every at, shot in @shots { @positions.get(shot.name) == at }
 
-  // As many shots have a ripple in their history as its range had, and none is before that range.
-  claim every ripple in @ripples { ripple.first <= ripple.last < @shots.size }
-  claim every index, ripple in @ripples {
-    count_rippled(@shots, index + 1) == ripple.last - ripple.first + 1
-  }
+  // The shots whose history has a ripple are all between its two ends.
+  claim every ripple in @ripples { @positions.has(ripple.first) and @positions.has(ripple.last) }
   claim every at, shot in @shots {
     every version in shot.versions {
       if version.origin is :rippled(number) {
-        1 <= number <= @ripples.size and @ripples[number - 1].first <= at
+        1 <= number <= @ripples.size
+          and @positions[@ripples[number - 1].first] <= at <= @positions[@ripples[number - 1].last]
       }
     }
   }
@@ -104,7 +104,11 @@ pub data Touch { shot: Size, version: Int }
 pub fn Show.touched_by(self, number: Int) -> List<Touch>? {
   claim (result is not none) == (1 <= number <= @ripples.size)
   claim if result is some(touches) {
-    touches.size == @ripples[number - 1].last - @ripples[number - 1].first + 1
+    (every at, shot in @shots {
+      if was_rippled(shot, number) {
+        any touch in touches { touch.shot == at }
+      }
+    })
       and every i, touch in touches {
         touch.shot < @shots.size
           and (every j in 0..i { touches[j].shot < touch.shot })
@@ -116,13 +120,10 @@ pub fn Show.touched_by(self, number: Int) -> List<Touch>? {
   if not (1 <= number <= @ripples.size) { return none }
   ripple = @ripples[number - 1]
   var touches = List<Touch>()
-
-  // Shots that were inserted since then may have moved the ripple's own later, and spread them out.
-  for at in ripple.first..@shots.size {
-    index =
-      @shots[at].versions.find_where(version => version.origin == :rippled(number)) else continue
+  for at in @positions[ripple.first]..@positions[ripple.last] + 1 {
+    index = @shots[at].versions.find_where(version => version.origin == :rippled(number))
+      else continue  // This shot was inserted after the ripple.
     touches.push(Touch { shot: at, version: index + 1 })
-    if touches.size == ripple.last - ripple.first + 1 { break }
   }
 
   touches
@@ -201,7 +202,11 @@ pub fn Show.apply(edit self, change: Change) {
   // The list of ripples has each one that was made, and nothing else.
   claim identical(
     @ripples,
-    if succeeds and change is :ripple(ripple) { old @ripples + [ripple] } else { old @ripples },
+    if succeeds and change is :ripple(Ripple { first, last, delta }) {
+      old @ripples + [PastRipple { first: @shots[first].name, last: @shots[last].name, delta }]
+    } else {
+      old @ripples
+    },
   )
 
   if @refusal(change) is some(reason) { fail reason }
@@ -218,10 +223,10 @@ pub fn Show.apply(edit self, change: Change) {
       grade = @shots[at].versions[version - 1].grade
       @shots[at].versions.push(Version { grade, origin: :reverted(version) })
     }
-    :ripple(ripple) => {
-      @ripples.push(ripple)
-      for at in ripple.first..ripple.last + 1 {
-        grade = @shots[at].grade().moved(ripple.delta)
+    :ripple(Ripple { first, last, delta }) => {
+      @ripples.push(PastRipple { first: @shots[first].name, last: @shots[last].name, delta })
+      for at in first..last + 1 {
+        grade = @shots[at].grade().moved(delta)
         @shots[at].versions.push(Version { grade, origin: :rippled(@ripples.size) })
       }
     }
@@ -300,10 +305,6 @@ pub spec fn latest(shot: Shot) -> Cdl { shot.versions[shot.versions.size - 1].gr
 
 spec fn was_rippled(shot: Shot, number: Int) -> Bool {
   any version in shot.versions { version.origin is :rippled(made_by) and made_by == number }
-}
-
-spec fn count_rippled(shots: [Shot], number: Int) -> Int {
-  shots.count(shot => was_rippled(shot, number))
 }
 
 spec fn can_move(shot: Shot, delta: Cdl, bounds: Bounds) -> Bool {
