@@ -5,6 +5,7 @@ After each kill, the show's digest has to be the one that Python's own floats gi
 that were confirmed, or for those and one more. It runs in an empty folder.
 """
 import hashlib
+import itertools
 import os
 import random
 import struct
@@ -18,7 +19,9 @@ NEUTRAL = [1.0] * 3 + [0.0] * 3 + [1.0] * 4
 
 program = [os.environ["PROGRAM"], "film"]
 rng = random.Random(1)
-shots = []  # Each shot's versions, each with its ten values.
+shots = {}  # Each shot's versions by its name, each with its ten values.
+cut = []  # The names, in order.
+late_numbers = itertools.count()
 
 
 def run(*words, lines=()):
@@ -29,30 +32,41 @@ def run(*words, lines=()):
 
 def digest():
     sha = hashlib.sha256()
-    for at, versions in enumerate(shots):
-        name = f"sh{at}".encode()
-        sha.update(struct.pack(">Q", len(name)) + name + struct.pack(">Q", len(versions)))
+    for name in cut:
+        versions = shots[name]
+        sha.update(struct.pack(">Q", len(name)) + name.encode() + struct.pack(">Q", len(versions)))
         for grade in versions:
             sha.update(struct.pack(">10d", *grade))
     return sha.hexdigest()
 
 
 def random_change():
-    """Returns a command, and a function that makes its change in `shots`."""
-    first = rng.randrange(SHOTS)
-    kind = rng.choice(["adjust", "adjust", "ripple", "revert"])
+    """Returns a command, and a function that makes its change in `shots` and `cut`."""
+    at = rng.randrange(len(cut))
+    first = cut[at]
+    kind = rng.choice(["add", "adjust", "adjust", "ripple", "revert"])
+    if kind == "add":
+        name, side = f"late{next(late_numbers)}", rng.choice(["--after", "--before"])
+
+        def add():
+            cut.insert(cut.index(first) + (side == "--after"), name)
+            shots[name] = [NEUTRAL]
+
+        return f"add {name} {side} {first}", add
+
     if kind == "revert":
         version = rng.randint(1, len(shots[first]))
-        return f"revert sh{first} {version}", lambda: shots[first].append(shots[first][version - 1])
+        return f"revert {first} {version}", lambda: shots[first].append(shots[first][version - 1])
 
-    last = min(first + rng.randrange(60), SHOTS - 1) if kind == "ripple" else first
+    last = cut[min(at + rng.randrange(60), len(cut) - 1)] if kind == "ripple" else first
     delta = [rng.uniform(-0.01, 0.01) for _ in range(10)]  # Too small to reach a bound.
 
     def apply():
-        for versions in shots[first:last + 1]:
+        for name in cut[cut.index(first):cut.index(last) + 1]:
+            versions = shots[name]
             versions.append([value + amount for value, amount in zip(versions[-1], delta)])
 
-    names = f"sh{first} sh{last}" if kind == "ripple" else f"sh{first}"
+    names = f"{first} {last}" if kind == "ripple" else first
     options = "--slope {},{},{} --offset {},{},{} --power {},{},{} --saturation {}".format(*delta)
     return f"{kind} {names} {options}", apply
 
@@ -97,16 +111,17 @@ def ask_beside_changes():
 
 
 run("init")
-run("session", lines=[f"add sh{at}" for at in range(SHOTS)])
-shots.extend([NEUTRAL] for _ in range(SHOTS))
+cut.extend(f"sh{at}" for at in range(SHOTS))
+shots.update((name, [NEUTRAL]) for name in cut)
+run("session", lines=[f"add {name}" for name in cut])
 for _ in range(KILLS):
     kill_a_session()
 ask_beside_changes()
 
 # The decimals that it prints read back as the exact bits.
-for line, versions in zip(run("list").splitlines(), shots, strict=True):
+for line, name in zip(run("list").splitlines(), cut, strict=True):
     values = [float(number) for word in line.split()[3::2] for number in word.split(",")]
-    assert struct.pack("10d", *values) == struct.pack("10d", *versions[-1]), line
+    assert struct.pack("10d", *values) == struct.pack("10d", *shots[name][-1]), line
 
 drills = run("session", lines=["crash", f"crash ripple sh0 sh{SHOTS - 1} --slope 0.1"]).splitlines()
 assert [digest() in line for line in drills] == [True, True, False], drills
