@@ -7,6 +7,8 @@ import ./main
 const closed_files = embed "../test/kept/closed/"
 const crashed_files = embed "../test/kept/crashed/"
 const imported_files = embed "../test/kept/imported/"
+const inserted_files = embed "../test/kept/inserted/"
+const late_shots: [u8] = embed "../test/kept/late_shots.txt"
 const reel: [u8] = embed "../test/kept/reel.ccc"
 const changes: [u8] = embed "../test/kept/changes.txt"
 const bits: [u8] = embed "../test/kept/bits.txt"
@@ -15,6 +17,7 @@ table Kept | digest: Str {
   closed   | "4dc04f76b0350de3972ea1f86a98182010b70b8a52b0f60c8c4f3542c2301fcc\n"
   crashed  | "cc130735710f5aabc5dfc009b3bde0f908fc1b5f4b614f30ef103087af54bf3a\n"
   imported | "3c974c81c948551d8cc817e87caf4a2b94213ddac7cb73215f04f80e343922fc\n"
+  inserted | "f9eec801e38eb1d2a776536ca7ddd3351f1d7a0a0a8e078783a516dfbcfa448b\n"
 }
 
 // Runs a test with a kept show in the folder "film".
@@ -24,6 +27,7 @@ fn with_kept(kept: Kept, scene: fn()) {
       :closed => closed_files
       :crashed => crashed_files
       :imported => imported_files
+      :inserted => inserted_files
     }
 
     for (name, contents) in files { write_file("film/{name}", contents) }
@@ -104,6 +108,13 @@ test "a show from before imports takes one, and gets the kept bits" with scenari
     write_file("reel.ccc", reel)
     _ = output("import reel.ccc --add")
     expect output("digest") == Kept.imported.digest
+  })
+}
+
+test "a show from before late shots takes some, and gets the kept bits" with scenarios {
+  with_kept(:closed, () => {
+    expect run_command("film session", input: late_shots).exit_code == 0
+    expect output("digest") == Kept.inserted.digest
   })
 }
 

@@ -8,6 +8,7 @@ write them again, or change what the tests expect of them. For a new kind of rec
   it got shots s0 to s149, `ripple d s149 --slope 0.1`, `adjust s140 --power 0.7` and
   `revert s149 1`. It ends with another torn write, which nothing has repaired.
 - imported/ is closed/ after `import reel.ccc --add`, by the first release that could import.
+- inserted/ is closed/ after late_shots.txt, by the first release that had `--after` and `--before`.
 - bits.txt is `history --bits` for each of closed/'s shots.
 
 Python's floats gave the same digests as those in src/kept.tests and test/kept_shows.sh.
