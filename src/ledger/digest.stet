@@ -20,3 +20,8 @@ pub fn of(show: Show) -> Text {
 
   codec.hex(hash.digest())
 }
+
+// It goes by the shots alone, and not by the changes that put them in their order.
+pub proof fn ignores_how_shots_were_added(a: Show, b: Show) {
+  claim if identical(a.shots, b.shots) { of(a) == of(b) }
+}

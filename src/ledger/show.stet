@@ -209,6 +209,18 @@ pub fn Show.apply(edit self, change: Change) {
     },
   )
 
+  // A ripple is in the history of just the shots in its range, and no later change alters which.
+  claim if succeeds and change is :ripple(Ripple { first, last, .. }) {
+    every at, shot in @shots { was_rippled(shot, @ripples.size) == (first <= at <= last) }
+  }
+
+  claim every number in 1..old @ripples.size + 1 {
+    every shot in @shots {
+      was_rippled(shot, number)
+        == ((old self).find(shot.name) is some(at) and was_rippled((old @shots)[at], number))
+    }
+  }
+
   if @refusal(change) is some(reason) { fail reason }
 
   match change {

@@ -144,6 +144,30 @@ pub fn import_is_exact(show: Show, corrections: [Correction], may_add: Bool) -> 
   )
 }
 
+// An `add` is refused only for a name that's taken or a neighbor that's missing. Otherwise the new
+// shot is where it was asked to be. Like the last function, this is only here for its claim.
+pub fn addition_is_exact(show: Show, name: NewName, placement: Placement) -> ProofOnly<Bool> {
+  claim result
+
+  neighbor = placement.after else placement.before
+  step = step_for(show, :add(name, placement), []) catch _ {
+    return proof_only(
+      show.find(name) is not none or (neighbor is some(other) and show.find(other) is none)
+    )
+  }
+
+  :record(change) = step else return proof_only(false)
+  var now = copy show
+  now.apply(change) catch _ { return proof_only(false) }
+  at = now.find(name) else return proof_only(false)
+  proof_only(
+    now.shots.size == show.shots.size + 1
+      and (if placement.after is some(other) { now.find(other) == at - 1 })
+      and (if placement.before is some(other) { now.find(other) == at + 1 })
+      and (if neighbor is none { at == show.shots.size })
+  )
+}
+
 // The rest of this file says what commands mean. Only claims use it.
 
 pub spec fn asks_for(
