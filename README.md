@@ -56,6 +56,22 @@ Questions are answered while a session is open, and may see a change that it's s
 disk then refuses that change, it's taken back, and the next one gets its version number. So a grade
 is only final once the run that made it has confirmed it.
 
+## Adding a late shot
+
+```sh
+grades film add sh015 --after sh010               # directly after sh010
+grades film add sh005 --before sh010              # directly before it, here as the new first shot
+```
+
+A plain `add`, and `import --add`, add at the end. `list`, `export`, `digest` and a run of shots
+from FIRST to LAST all go by the new order. A late shot starts neutral, even inside the range of an
+earlier ripple. The options work in a session and after `crash`, and can't move a shot that the show
+already has.
+
+**An earlier release can't open a show once a shot has been added with `--after` or `--before`,**
+even at the end, so upgrade the farm first. It exits with 3, and the show keeps all of its changes.
+An `add` that's plain, refused or only simulated by `crash` doesn't have that effect.
+
 ## Exchanging ASC CDL files
 
 ```sh
@@ -109,15 +125,20 @@ These hold for a show, whatever changes it's given:
   isn't finite.
 - A ripple gives each shot in its range one new version, which is its last grade plus the ripple's
   change, and leaves every other shot as it was. The show's record of which shots it touched has
-  exactly those.
+  exactly those, whatever shots are added later.
+- A new shot starts neutral, directly after or before the shot that was named, or else at the end.
+  Every other shot is left as it was, and no change alters their order among themselves.
+- Two shows have the same digest if they have the same shots in the same order, with the same
+  histories, whichever way those shots were added. That it also ignores which kind of change made
+  a version is only tested.
 - A revert adds a version with exactly the bits of the chosen one.
 - An import leaves each shot that it names with exactly its correction's bits, and every other shot
   as it was. A shot gains one version if its bits differ, and none if they don't. The only shots
   that it adds are ones that it names, and each starts neutral.
 - No change alters or removes an earlier version, and a refused change alters nothing.
 - A change is refused only if it would break a bound or make a value that isn't finite, if its shot
-  or version doesn't exist, if its range runs backward, if it reuses a name or imports one twice,
-  or if the log can't save it.
+  or version doesn't exist, or the shot that it's to go beside, if its range runs backward, if it
+  reuses a name or imports one twice, or if the log can't save it.
 - A run makes a change if and only if the log accepts it, and gives it to the log at most once. If
   the disk fails, the log may keep a change without accepting it, and the run then warns of that.
   The warning is only tested.
@@ -161,7 +182,8 @@ indexes and sums are checked as the program runs, and one that failed would stop
 - That `init` leaves an existing show alone.
 - Reading commands, and that a session reads a line as the command line reads the same words.
 - That a question is answered about the right shot, version or ripple, and all that's printed,
-  including the digest. The tests compare the whole program with two independent models.
+  including the digest and the order of a list or an export. The tests compare the whole program
+  with two independent models.
 - Reading and writing ASC CDL, and so that an export reads back with the same bits. The tests try
   floats of every size, and check 20,000 exported grades with Python's XML parser.
 - That an import adds shots in its file's order, and is there whole or not at all after a crash.
@@ -179,4 +201,6 @@ indexes and sums are checked as the program runs, and one that failed would stop
 
 All versions are held in memory. A show with 3,000 shots, 100,000 changes and a million versions
 had a 15 MB log, and opened in 0.2 s and 140 MB. Importing or exporting 20,000 corrections took
-0.2 s at most.
+0.2 s at most. Each late shot slows opening in proportion to the number of shots: 3,000 of them
+added 0.06 s to that show. With every shot added before all of the others, a show of 20,000 opened
+in 0.6 s, and one of 100,000 in 19 s.
