@@ -91,9 +91,9 @@ has those bits gains no version. The whole file is one change, so a single probl
 it, and the show never needs the file again. Both commands work in a session, as does
 `crash import FILE`.
 
-**An earlier release can't open a show that has an import,** so upgrade the farm first. It exits
-with 3, and the show keeps all of its changes. An export, or an import that's refused or changes no
-shot, doesn't have that effect. This release opens every earlier one's shows.
+**A release from before `import` can't open a show that has one,** so upgrade the farm first. It
+exits with 3, and the show keeps all of its changes. An export, or an import that's refused or
+changes no shot, doesn't have that effect. This release opens every earlier one's shows.
 
 ## Copying a show
 
