@@ -129,24 +129,26 @@ These hold for a show, whatever changes it's given:
 - A new shot starts neutral, directly after or before the shot that was named, or else at the end.
   Every other shot is left as it was, and no change alters their order among themselves.
 - Two shows have the same digest if they have the same shots in the same order, with the same
-  histories, whichever way those shots were added. That it also ignores which kind of change made
-  a version is only tested.
+  histories, whichever way those shots were added. **That different grades give different digests is
+  only tested,** and so is that a digest ignores which kind of change made a version.
 - A revert adds a version with exactly the bits of the chosen one.
 - An import leaves each shot that it names with exactly its correction's bits, and every other shot
   as it was. A shot gains one version if its bits differ, and none if they don't. The only shots
   that it adds are ones that it names, and each starts neutral.
 - No change alters or removes an earlier version, and a refused change alters nothing.
-- A change is refused only if it would break a bound or make a value that isn't finite, if its shot
-  or version doesn't exist, or the shot that it's to go beside, if its range runs backward, if it
-  reuses a name or imports one twice, or if the log can't save it.
+- A change is refused only for one of these reasons:
+  - It would break a bound, or make a value that isn't finite.
+  - It needs a shot or a version that doesn't exist, or its range runs backward.
+  - It adds a name that's taken, or imports one twice.
+  - The log can't save it.
 - A run makes a change if and only if the log accepts it, and gives it to the log at most once. If
   the disk fails, the log may keep a change without accepting it, and the run then warns of that.
   The warning is only tested.
 - Only changes and bounds are added to the log.
 - Replaying the records of a show's bounds and changes, in order, gives that same show, bit for bit.
-- A replay of fewer records than an extent counts never reaches that extent, and a run adds a change
-  to its extent only once the log has accepted it. That the right extent is saved in
-  extent.grades, and is the one that a later run checks, is only tested.
+- A log with fewer changes than extent.grades counts never passes for complete, and a run counts a
+  change only once the log has accepted it. That the right count is saved in that file, and is the
+  one that a later run checks, is only tested.
 
 These hold for a command, once its words and any file that it names have been read:
 
@@ -156,12 +158,17 @@ These hold for a command, once its words and any file that it names have been re
 - An import adds a shot only with `--add`, and only under a name that `add` would take.
 - Nothing is printed to confirm a change until the log has accepted it, apart from an import that
   changes no shot, which needn't be logged.
-- An export of some shots is refused if and only if ASC CDL can't hold one of them, and its refusal
-  is for the first. Choosing those shots, and which characters XML forbids, are only tested.
+- An export is refused if and only if ASC CDL can't hold one of its shots, and the refusal is about
+  the first such shot. Finding the shots in its range, and which characters XML forbids, are only
+  tested.
 - `init` logs the bounds that it's given, and the usual ones for any that are left out.
 - A session doesn't go on to its next line once a simulated crash has reported other grades.
 - A strict session doesn't go on to its next line once one has been refused.
-- A line with no newline is never run. Splitting the input into lines is only tested.
+- A line with no newline is never run.
+
+The proofs are about the show as a run holds it in memory. A session reads the show only once, so
+**close it before you copy over its folder.** Otherwise it goes on answering from the old grades,
+and may report that an import changes nothing when the new copy has other grades.
 
 The proofs stop at the log's library, at the words that are typed, at the XML that's read and at the
 text that's printed. Checking a change and applying it in memory are proved not to panic. Elsewhere,
@@ -181,6 +188,9 @@ indexes and sums are checked as the program runs, and one that failed would stop
   or question beside a writer causes that refusal.
 - That `init` leaves an existing show alone.
 - Reading commands, and that a session reads a line as the command line reads the same words.
+- That a session splits its input into the right lines and skips no command, and that it simulates
+  a change, instead of making it, just when the line starts with `crash`.
+- That a neutral grade has a slope, power and saturation of 1, and an offset of 0.
 - That a question is answered about the right shot, version or ripple, and all that's printed,
   including the digest and the order of a list or an export. The tests compare the whole program
   with two independent models.
