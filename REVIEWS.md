@@ -64,3 +64,76 @@ Each of these was tried. All but the first are as README.md or NOTES.md says.
   a show with a late shot alone, and exits with 3.
 
 Real power cuts weren't tried.
+
+## 2027-01-07, a second review, at 5c5464b
+
+The code is as it was for the first review, so that one's bug and questions stand. There's one more
+bug. It has the same setup, a copy over an open session, and does more harm.
+
+### Bug: after a copy over its folder, a session confirms one grade and the show replays another
+
+```sh
+grades film init
+grades film add sh010
+cp -r film review
+grades film set sh010 --slope 1.1                 # each copy gets a change of its own
+grades review set sh010 --slope 1.3
+
+(sleep 2; echo "adjust sh010 --slope 0.5"; sleep 2) | grades film session --strict &
+sleep 1
+cp review/* film/                                 # while the session is open
+sleep 2
+grades film show sh010
+wait $!
+grades film show sh010
+```
+
+- **The right answer:** the session stops with 3 and saves nothing, as it does with 1.7 in place of
+  1.3. By rules 1 and 2 in NOTES.md, a confirmed change survives with the same bits. README.md does
+  say to close a session first, but warns only of old answers and of an import that changes nothing.
+- **What it did:** the session confirmed v3 with a slope of 1.6, gave no warning, and exited with 0.
+  The first `show` gave v3 a slope of 1.8, which nobody had made, with exit code 0. The second
+  exited with 3, as the show was "incomplete".
+- **With `kill -9 $!` in place of the `wait`,** nothing is ever refused. The show replays v3 as 1.8
+  from then on, with exit code 0.
+- **With 1.2 in place of 1.3,** the session confirms 1.6 and exits with 0, but the show no longer
+  opens: "the journal is damaged". Deleting extent.grades doesn't help.
+- **With another show as the copy,** a confirmed `set sh010` went to that show's sh020.
+- **How often:** in 100 tries where each copy had one random change of slope, the session confirmed
+  its change in 63, and left a show that didn't open in 61. In all 63, the two logs' records ended
+  within a byte of each other. A copy that was simply newer or older stopped it in 200 of 200.
+
+### For the owner to decide
+
+1. **Should a session that's ending replace the extent.grades of a newer copy?** A session made one
+   change. A copy with that change and 100 more, from a finished run, was put over its folder. The
+   session then exited with 0, and took extent.grades back from 103 records to 3. With grades.0 cut
+   to 8,192 bytes, that folder answered v56 for a shot at v102, with exit code 0, where the newer
+   copy itself was refused. README.md names the gap of an older extent.grades, but not this cause.
+2. **Should a change fail if extent.grades can't take the group of grades.0?** With files of mode
+   660, and the change of group made to fail, as it would for a colorist who isn't in the farm's
+   group, `add` exited with 0 and left extent.grades with mode 600. Its warning names no file. Every
+   question has to read that file, so the farm would be kept out, though no other user was tried.
+3. **Should a comment with a carriage return inside it be refused?** A script whose lines end in CR
+   alone, and whose first line is a comment, counts as one comment. `session --strict` ran none of
+   it, printed nothing, and exited with 0.
+
+### What else was tried
+
+- 4,458 runs of the built program with a system call made to fail, once or from then on, or with a
+  kill at that call. They covered `init`, changes, an import, questions and `crash`, on whole, torn
+  and recovered logs. Each left the show with all of the change or none, and it took the next one.
+- 2,380 runs in which a question or a change was paused at one of its system calls, while other
+  runs changed, recovered or read the show. None failed, lost a change or gave an old grade.
+- 1,500 rounds of `crash` in one session, which leaked no open files and kept its lock, 2,100 more
+  simulated crashes as a log grew, and 14 settings of $TMPDIR.
+- 45,000 numbers at or just beside the midpoint of two floats, some of 1,500 digits or more. Each
+  had Python's bits after an import, and kept them through `list` and an export.
+- Folders and files with odd or non-UTF-8 names, shared folders, hard and symbolic links, and
+  imports from pipes. `chmod`, `touch` and `tar` during a session, odd spaces in its lines, and the
+  largest version numbers.
+- Shows inside shows. All worked, but `init` exits with 3 in a folder that has a show named `from`.
+- A show of 23,000 shots, 20,000 of them from one file each, with a shot of 125,000 versions. It
+  opened in 0.25 s, and no question failed beside 150 changes in a row.
+
+Real power cuts, network disks and other users still haven't been tried.
