@@ -126,6 +126,45 @@ test "a refused import says why, and leaves the show's files alone" with scenari
   })
 }
 
+test "a grade inside a description is refused, and text that looks like one isn't" with scenarios {
+  sop = "<SOPNode><Slope>3 3 3</Slope><Offset>0 0 0</Offset><Power>1 1 1</Power></SOPNode>"
+  with_show(() => {
+    graded = output("set a --slope 2")
+    write_file(
+      "warm.cc",
+      "<ColorCorrection id='a'><Description>warm{sop}</Description></ColorCorrection>\n",
+    )
+    expect_refusal("import warm.cc", "warm.cc:1: in a, SOPNode can't be in Description")
+
+    write_file(
+      "hidden.ccc",
+      """
+        <ColorCorrectionCollection>
+        <ColorCorrection id="a">{sop}</ColorCorrection>
+        <InputDescription><p><ColorCorrection id="b"/></p></InputDescription>
+        </ColorCorrectionCollection>
+        """,
+    )
+    write_file(
+      "notes.cc",
+      """
+        <ColorCorrection id="b"><Description><b>less</b> &lt;Saturation&gt;
+        <![CDATA[<Slope>9 9 9</Slope>]]><!-- <SatNode/> --></Description>
+        <SatNode><Saturation>0.5</Saturation></SatNode></ColorCorrection>
+        """,
+    )
+    expect session("import hidden.ccc\nimport notes.cc\nshow a\n") == CommandResult {
+      exit_code: 1,
+      stdout: """
+        b v2 slope 1,1,1 offset 0,0,0 power 1,1,1 saturation 0.5
+        import changed 1 of 1
+        {graded}
+        """,
+      stderr: "grades: line 1: hidden.ccc:3: ColorCorrection for b can't be in InputDescription\n",
+    }
+  })
+}
+
 test "a file that can't be read is refused, and a session carries on" with scenarios {
   with_show(() => {
     expect_refusal("import absent.cc", "absent.cc: no such file or folder")
