@@ -70,6 +70,59 @@ test "comments, namespaces, attributes and descriptions are ignored" {
   expect names_in(file) == ["a"] and grade_in(file).values() == counting
 }
 
+const wrappers: List<(Text, Text)> = [
+  ("<Description>", "</Description>"),
+  ("<InputDescription><p>", "</p></InputDescription>"),
+  ("<c:ViewingDescription><Description/>", "</c:ViewingDescription>"),
+  ("<MediaRef><Description><b><i>", "</i></b></Description></MediaRef>"),
+]
+
+test "wherever an ignored element starts and ends, a file keeps all its grades or is refused" {
+  (start, end) = each(wrappers)
+  clips = [clip("{sop}{sat}"), clip(sat.replace("SatNode", "SATNode")), clip("")]
+  file = each(clips[0], reel(clips.join("")), decisions(clips))
+  gaps = List
+    .filled_by(file.size + 1, at => at)
+    .filter(at => file[..at].ends_with(">") or file[at..].starts_with("<"))
+
+  var accepted = 0
+  for from in gaps {
+    for to in gaps.filter(at => at >= from) {
+      wrapped = "{file[..from]}{start}{file[from..to]}{end}{file[to..]}"
+      found = corrections(wrapped, none) catch _ { continue }
+      expect found == corrections(file, none)
+      accepted += 1
+    }
+  }
+
+  // An element that hides nothing is accepted anywhere inside the root.
+  expect accepted == gaps.size - 2
+}
+
+test "any part of a grade is refused in an ignored element, even by itself" {
+  (start, end) = each(wrappers)
+  name = each(
+    "ColorCorrection",
+    "ColorCorrectionRef",
+    "SOPNode",
+    "SatNode",
+    "SATNode",
+    "Slope",
+    "Offset",
+    "Power",
+    "Saturation",
+  )
+
+  hidden = "{start}<{each("", "c:")}{name}/>{end}"
+  for inside in [hidden, sop.replace("1 2 3", "1 2 3{hidden}")] {
+    refusal = refusal_of(clip(inside))
+    expect refusal.problem.starts_with("{name} can't be in ") and refusal.shot == "a"
+  }
+
+  expect refusal_of(reel("{clip("")}{hidden}")).shot is none
+  expect names_in(clip("{start}<{name}s/>{name}<!-- <{name}/> -->{end}")) == ["a"]
+}
+
 test "a bad correction is refused, with its shot and line" {
   (inside, problem): (Text, Text) = each(
     ("{sop}{sat}{sop}", "SOPNode is given twice"),
