@@ -23,6 +23,7 @@ None.
 12. A new shot is exactly where I put it, and the other shots keep their order among themselves.
 13. Two shows with the same shots in the same order, and the same versions, have the same digest,
     whichever way their shots were added.
+14. An import never passes over a grade's element: it's applied, or the file is refused.
 
 ## Other rules
 - Each show declares its bounds when it's created, and keeps them for good. The defaults are 0.1 to
@@ -76,7 +77,8 @@ None.
 - An import reads its file as UTF-8, whatever encoding it declares. An element's prefix is
   ignored, even if it isn't declared.
 - Description, InputDescription, ViewingDescription and MediaRef are ignored anywhere inside the
-  root, with all that they hold. Any other text that isn't in a value is refused.
+  root, with all that they hold, unless that includes a grade's element. Any other text that isn't
+  in a value is refused.
 - A correction's nodes, and a node's values, can come in any order. A ColorDecision can hold any
   number of corrections. An empty id counts as missing.
 - An import compares bits, so a shot with an offset of 0 gains a version from one of -0.

@@ -91,6 +91,9 @@ has those bits gains no version. The whole file is one change, so a single probl
 it, and the show never needs the file again. Both commands work in a session, as does
 `crash import FILE`.
 
+Descriptions and MediaRef are ignored, but a file is refused if one of them holds, at any depth, a
+ColorCorrection, ColorCorrectionRef, SOPNode, SatNode, SATNode, Slope, Offset, Power or Saturation.
+
 **A release from before `import` can't open a show that has one,** so upgrade the farm first. It
 exits with 3, and the show keeps all of its changes. An export, or an import that's refused or
 changes no shot, doesn't have that effect. This release opens every earlier one's shows.
@@ -196,6 +199,7 @@ indexes and sums are checked as the program runs, and one that failed would stop
   with two independent models.
 - Reading and writing ASC CDL, and so that an export reads back with the same bits. The tests try
   floats of every size, and check 20,000 exported grades with Python's XML parser.
+- That an import never passes over a grade's element, wherever an ignored one starts and ends.
 - That an import adds shots in its file's order, and is there whole or not at all after a crash.
 - That a simulated crash tears a write, judges the result rightly and leaves the show's files alone.
 - The exit codes.

@@ -10,6 +10,11 @@ pub data BadFile { problem: Text, line: Int? = none, shot: Text? = none }
 
 const ignored: List<Text> = ["Description", "InputDescription", "ViewingDescription", "MediaRef"]
 
+const grade_elements: List<Text> = [
+  "ColorCorrection", "ColorCorrectionRef", "SOPNode", "SatNode", "SATNode", "Slope", "Offset",
+  "Power", "Saturation",
+]
+
 // Returns the file's corrections in order. If there's a `stand_in`, it's the only one's id.
 pub fn corrections(contents: [u8], stand_in: Text?) -> List<Correction> {
   source = contents.utf8() else fail BadFile { problem: "it isn't UTF-8" }
@@ -131,7 +136,21 @@ fn Parser.next_event(edit self) -> Event? {
     event = @reader.next() else panic("a document ended inside an element")
     if @reader.depth() < depth { return none }
     if event is not :open or not ignored.has(@reader.local_name) { return event }
-    while @reader.depth() > depth { _ = @reader.next() }
+    @skip_ignored()
+  }
+}
+
+// Reads to the end of an ignored element. A grade in there is refused, since passing over it would
+// leave its shot neutral, or out of the import.
+fn Parser.skip_ignored(edit self) {
+  name: Text = @reader.local_name
+  depth = @reader.depth()
+  while @reader.depth() >= depth {
+    if @reader.next() is some(:open) and grade_elements.has(@reader.local_name) {
+      id = @reader.attributes.get("id") else @reader.attributes.get("ref") else ""
+      owner = if id.is_empty() { "" } else { " for {id}" }
+      fail @bad("{@reader.local_name}{owner} can't be in {name}")
+    }
   }
 }
 

@@ -59,7 +59,7 @@ test "comments, namespaces, attributes and descriptions are ignored" {
       <ColorDecision>
         <MediaRef ref="A001.mov"/>
         <c:ColorCorrection name="y" c:id="z" undeclared:note="x" id="a">
-          <Description>not <b>{clip(sat)}</b> <Description/>this</Description>
+          <Description>not <b>2 2 2</b> <Description/>this</Description>
           {sop.replace("<Slope>1", "<Description>5</Description><Slope unit='x'>1<MediaRef/>")}
           <?tool hint?>{sat}
         </c:ColorCorrection>
