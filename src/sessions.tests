@@ -74,6 +74,24 @@ test "a line is run once its newline arrives, however it was split" with scenari
   })
 }
 
+test "a line with a carriage return between its words is refused, even a comment" with scenarios {
+  problem = "the line has a carriage return in it, but only a newline can end a line\n"
+  with_show(() => {
+    second = "a v2 slope 2,2,2 offset 0,0,0 power 1,1,1 saturation 1\n"
+    expect run_strict("# reel 1\r\n\r\nset a --slope 2\r\n# done\r")
+      == CommandResult { exit_code: 0, stdout: second }
+    expect run_strict("# reel 2\rset a --slope 3\r")
+      == CommandResult { exit_code: 1, stderr: "grades: line 1: {problem}" }
+
+    input = "show a\n# warmer\rset a --slope 3\nset a --slope 3\r--offset 1\nadjust a --slope 0.5\n"
+    expect run_command("film session", input) == CommandResult {
+      exit_code: 1,
+      stdout: "{second}a v3 slope 2.5,2.5,2.5 offset 0,0,0 power 1,1,1 saturation 1\n",
+      stderr: "grades: line 2: {problem}grades: line 3: {problem}",
+    }
+  })
+}
+
 test "a byte-order mark is skipped only at the start of the input" with scenarios {
   with_show(() => {
     result = run_command("film session", input: "\u{feff}add d\n\u{feff}add e\n")
