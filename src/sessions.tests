@@ -92,6 +92,22 @@ test "a line with a carriage return between its words is refused, even a comment
   })
 }
 
+// The twin is given the same lines, each with a plain newline.
+test "however its lines end, a strict session runs them all or says that it didn't" with scenarios {
+  endings = ["\n", "\r\n", "\n\r", " \r\r\n", "\r", " \r\t"]
+  (first, second) = (each(Line.all), each(Line.add, Line.comment, Line.blank))
+  (middle, end) = (each(endings), each(endings))
+  with_twins(() => {
+    result = run_strict("{first.text}{middle}{second.text}{end}")
+    expected = run_command("twin session --strict", input: "{first.text}\n{second.text}\n")
+    if result.exit_code == 0 or (middle.contains("\n") and end.contains("\n")) {
+      expect result == expected
+    } else {
+      expect result.exit_code == 1 and expected.stdout.starts_with(result.stdout)
+    }
+  })
+}
+
 test "a byte-order mark is skipped only at the start of the input" with scenarios {
   with_show(() => {
     result = run_command("film session", input: "\u{feff}add d\n\u{feff}add e\n")

@@ -130,6 +130,11 @@ fn run_line(edit ledger: Ledger, folder: Path, line: [u8]) {
     parse never called and perform never called and drills.crash never called and print never called
   }
 
+  // Nor is one that may be several, and it isn't skipped as a comment either.
+  claim if has_return_between_words(line) {
+    fails and parse never called and drills.crash never called and print never called
+  }
+
   // A session never goes on after a simulated crash has given other grades.
   claim if succeeds or fails Refused(_) {
     every drills.crash(_, _) returned recovery { recovery.outcome is not :different }
@@ -157,6 +162,14 @@ fn run_line(edit ledger: Ledger, folder: Path, line: [u8]) {
     ["crash"] => report_drill("crash", drills.crash(ledger, folder))
     ["crash", ..] => if parse(words[1..]) is some(command) { crash_during(ledger, folder, command) }
     else => if parse(words) is some(command) { perform(edit ledger, command) }
+  }
+}
+
+spec fn has_return_between_words(line: [u8]) -> Bool {
+  any at, byte in line {
+    byte == '\r'
+      and (any i in 0..at { not line[i].is_space() })
+      and any i in at..line.size { not line[i].is_space() }
   }
 }
 
