@@ -57,7 +57,7 @@ None.
 - A session reads a line as the command line reads the same words, with no quoting. In both, giving
   an option two values is malformed.
 - A session skips blank lines and those that start with `#`. It stops at once for anything that
-  exits with 3.
+  exits with 3. A carriage return before a line's first word, or after its last, counts as a space.
 - A simulated crash copies the log to $TMPDIR, or /tmp. If it can't, the session stops. A session
   that's killed during one leaves the copy there.
 - Damage to a record that has a whole one after it is reported, and the show doesn't open.

@@ -42,7 +42,8 @@ END
 ```
 
 Every line has to end with a newline. A last line without one may have been cut short, so it's
-refused and not run, unless it's blank or a comment.
+refused and not run, unless it's blank or a comment. CR LF will do, but a carriage return alone
+won't: a line that has one between two of its words is refused, even if it's a comment.
 
 A session reports a refused or malformed line, carries on, and exits with 1. In a script, use
 `session --strict`, which stops at that line, so that no later one works on a version that you
@@ -168,6 +169,7 @@ These hold for a command, once its words and any file that it names have been re
 - A session doesn't go on to its next line once a simulated crash has reported other grades.
 - A strict session doesn't go on to its next line once one has been refused.
 - A line with no newline is never run.
+- A line with a carriage return between two of its words is never run, or skipped as a comment.
 
 The proofs are about the show as a run holds it in memory. A session reads the show only once, so
 **close it before you copy over its folder.** Otherwise it goes on answering from the old grades,

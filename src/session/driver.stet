@@ -151,7 +151,14 @@ fn run_line(edit ledger: Ledger, folder: Path, line: [u8]) {
   claim before perform(_, _) { perform never called and print never called }
   claim if succeeds and parse returned some(_) { (perform called) != (crash_during called) }
 
-  if line.trim().is_empty() or line.trim().starts_with("#") { return }
+  content = line.trim()
+  if content.has('\r') {
+    fail Refused {
+      message: "the line has a carriage return in it, but only a newline can end a line",
+    }
+  }
+
+  if content.is_empty() or content.starts_with("#") { return }
   if not line.ends_with("\n") {
     fail Refused { message: "the line has no newline, so it may have been cut short" }
   }
