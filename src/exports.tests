@@ -1,6 +1,6 @@
 // Exporting grades as ASC CDL.
 import server/scenarios { becomes_true, run_command, start_command, write_file }
-import ./helpers { expect_refusal, output, with_show }
+import ./helpers { expect_refusal, output, reel_of, with_show }
 import ./main
 
 fn exported_ids(operands: Str) -> List<Text> {
@@ -107,6 +107,20 @@ test "an export is a question, in a session or beside one" with scenarios {
     expect session.wait_for_exit(1s) == 1 and session.stdout() == expected
     expect session.stderr().lines()
       == ["grades: line 2: c comes after a", "grades: line 3: only a change can follow crash"]
+  })
+}
+
+test "a name that XML forbids can't be added, in any way" with scenarios {
+  name = each("d\u{ffff}", "\u{fffe}d")
+  with_show(() => {
+    before = output("export")
+    expect run_command("film add {name}").exit_code == 2
+
+    write_file("in.ccc", reel_of([("a", "2")]))
+    input = "add {name} --after a\nimport in.ccc --add --as {name}\nexport\n"
+    result = run_command("film session", input)
+    expect result.exit_code == 1 and result.stdout == before
+    expect result.stderr.lines().count(line => line.contains("one printable word")) == 2
   })
 }
 
