@@ -1,6 +1,7 @@
 // Writes shots' current grades as an ASC CDL file.
 import grade/cdl { Cdl, Rgb }
-import ledger/show { Shot, latest }
+import ledger/show { Shot, Version, latest }
+import ./commands { NewName }
 import ./xml_reader
 
 // What a shot has that the format can't hold.
@@ -72,6 +73,11 @@ fn color_text(color: Rgb) -> Text {
 fn number_text(value: F64) -> Text {
   // `without_exponent` drops the sign of a zero.
   if value.bits() == (-0.0).bits() { "-0" } else { value.without_exponent() }
+}
+
+// Shots can't be renamed or removed, so a new one's name must never stand in an export's way.
+pub proof fn new_shot_is_exportable(name: NewName) {
+  claim fits(Shot { name, versions: [Version { grade: cdl.neutral, origin: :added }] })
 }
 
 // What ASC CDL can hold. The ten values are three slopes, three offsets, three powers and

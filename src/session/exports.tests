@@ -1,5 +1,3 @@
-import ledger/show { Version }
-
 // An earlier release may have taken a name that `add` now refuses.
 test "a name that XML forbids isn't exported" {
   name = each("a\u{fffe}", "a\u{ffff}", "a\u{1}")
