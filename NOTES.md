@@ -24,6 +24,7 @@ None.
 13. Two shows with the same shots in the same order, and the same versions, have the same digest,
     whichever way their shots were added.
 14. An import never passes over a grade's element: it's applied, or the file is refused.
+15. Every name that `add` takes can be exported.
 
 ## Other rules
 - Each show declares its bounds when it's created, and keeps them for good. The defaults are 0.1 to
@@ -47,7 +48,8 @@ None.
 - Values are 64-bit floats, and are printed with the fewest digits that read back exactly. Sums
   round, so the opposite adjustment may not undo a change to the last bit. `revert` does.
 - A new shot's name is one printable word that doesn't start with a dash. It has no invisible
-  characters, apart from the joiners inside Persian and Indic words.
+  characters, apart from the joiners inside Persian and Indic words, and none that XML forbids. A
+  shot that got another name from an earlier release can still be graded.
 - One run at a time can change a show, and a second is turned away. Questions are answered while a
   session is open, and one is turned away only if writers spoil ten reads in a row.
 - A question may see a change that's still being saved, since the farm needs answers during a

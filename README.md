@@ -84,7 +84,8 @@ grades film import A001C003.cc --as sh010         # a file's one correction, wha
 ```
 
 An export is exact, or it's refused and prints nothing. ASC CDL can't hold a slope or saturation
-below 0, a power of 0 or less, or a name that XML forbids.
+below 0, a power of 0 or less, or a name that XML forbids. `add` refuses such a name, so only a shot
+from an earlier release can have one.
 
 An import reads a .cc, .ccc or .cdl file in UTF-8, from anywhere that you can read. A correction
 gives all ten values, and **a missing SOPNode or SatNode means neutral ones.** A shot that already
@@ -163,8 +164,8 @@ These hold for a command, once its words and any file that it names have been re
 - Nothing is printed to confirm a change until the log has accepted it, apart from an import that
   changes no shot, which needn't be logged.
 - An export is refused if and only if ASC CDL can't hold one of its shots, and the refusal is about
-  the first such shot. Finding the shots in its range, and which characters XML forbids, are only
-  tested.
+  the first such shot. A name that `add` takes is never the cause. Finding the shots in its range,
+  and which characters XML forbids, are only tested.
 - `init` logs the bounds that it's given, and the usual ones for any that are left out.
 - A session doesn't go on to its next line once a simulated crash has reported other grades.
 - A strict session doesn't go on to its next line once one has been refused.

@@ -1,5 +1,6 @@
 // Exporting grades as ASC CDL.
-import server/scenarios { becomes_true, run_command, start_command, write_file }
+import ledger/store
+import server/scenarios { becomes_true, main_host, run_command, start_command, write_file }
 import ./helpers { expect_refusal, output, reel_of, with_show }
 import ./main
 
@@ -121,6 +122,32 @@ test "a name that XML forbids can't be added, in any way" with scenarios {
     result = run_command("film session", input)
     expect result.exit_code == 1 and result.stdout == before
     expect result.stderr.lines().count(line => line.contains("one printable word")) == 2
+  })
+}
+
+// An earlier release took such a name.
+test "a show that has a name that XML forbids opens, and that shot can be graded" with scenarios {
+  name = "d\u{ffff}"
+  with_show(() => {
+    main_host().run_function(() => {
+      var ledger = store.open("film") catch _ { panic("the show didn't open") }
+      ledger.record(:add(name)) catch _ { panic("the name wasn't logged") }
+    })
+
+    write_file("in.ccc", reel_of([("a", "2")]))
+    for command in [
+      "set {name} --slope 2",
+      "adjust {name} --slope 1",
+      "ripple a {name} --slope 1",
+      "revert {name} 2",
+      "import in.ccc --add --as {name}",
+      "add e --after {name}",
+    ] {
+      _ = output(command)
+    }
+
+    expect output("show {name}").starts_with("{name} v6 ")
+    expect run_command("film export").stderr.contains("has a name that XML forbids")
   })
 }
 

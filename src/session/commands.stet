@@ -6,6 +6,7 @@ import system
 import grade/bounds { Bounds, Range }
 import grade/cdl { Cdl, Rgb }
 import server/account
+import ./xml_reader
 
 pub type Command =
   | init(Declaration)  // start a show, and declare its bounds
@@ -74,9 +75,11 @@ fn stops_reading(words: [Str]) -> Bool {
   false
 }
 
-// A name has to read back as one word of a session's line, and not as an option.
+// A name has to read back as one word of a session's line, and not as an option. It also has to fit
+// in an export.
 pub type NewName = Text
-  where is_one_word(it), "has to be one printable word, with no dash at its start"
+  where is_one_word(it) and xml_reader.can_hold(it),
+    "has to be one printable word, with no dash at its start"
 
 fn is_one_word(name: Str) -> Bool {
   not name.is_empty()
