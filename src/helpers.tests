@@ -1,5 +1,5 @@
 // What the tests of the whole program share.
-import server/scenarios { CommandResult, read_file_bytes, run_command, write_file }
+import server/scenarios { CommandResult, main_host, read_file_bytes, run_command, write_file }
 import ./main
 
 // Runs a command on the show in the folder "film", and returns what it printed.
@@ -29,6 +29,16 @@ pub fn with_twins(scene: fn()) {
     _ = run_command("twin session", input: "add a\nadd b\nadd c\n")
     scene()
   })
+}
+
+// Returns the name and contents of every file in a folder.
+pub fn files_in(folder: Str) -> Map<Text, List<u8>> {
+  var files = Map<Text, List<u8>>()
+  for path, contents in main_host().edit_disk(disk => copy disk.files) {
+    if path.strip_prefix("{folder}/") is some(name) { files[name] = contents }
+  }
+
+  files
 }
 
 // Returns a session's input, in which every line has its newline.

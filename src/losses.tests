@@ -1,9 +1,9 @@
 // A show that has lost a change from a finished run is refused, and one that only crashed opens.
 import server/scenarios {
-  check_concurrent, becomes_true, main_host, power_loss, read_file_bytes, remove_file, run_command,
-  start_command, write_file,
+  CommandResult, check_concurrent, becomes_true, main_host, power_loss, read_file_bytes,
+  remove_file, run_command, start_command, write_file,
 }
-import ./helpers { output, tear_log, with_show }
+import ./helpers { files_in, output, tear_log, with_show }
 import ./main
 
 const every_command: List<Text> = [
@@ -191,6 +191,21 @@ test "a log with little or nothing left is refused, and isn't started afresh" wi
 
     expect_incomplete()
   })
+}
+
+test "a refused change doesn't hide that the log is missing" with scenarios {
+  with_show(() => {
+    remove_file("film/grades.0")
+    for command in ["list", "add d", "list"] {
+      expect run_command("film {command}") == missing("grades.0")
+    }
+
+    expect files_in("film").keys().sorted() == ["extent.grades", "grades.1"]
+  })
+}
+
+fn missing(name: Str) -> CommandResult {
+  CommandResult { exit_code: 3, stderr: "grades: the show's file {name} is missing\n" }
 }
 
 test "other changes don't make up for those that were lost" with scenarios {
