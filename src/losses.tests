@@ -204,6 +204,55 @@ test "a refused change doesn't hide that the log is missing" with scenarios {
   })
 }
 
+test "without its log a show is left as it is, and without the other file it takes a change"
+    with scenarios {
+  (run, has_moved, has_extent) =
+    (each(Run.command, Run.killed), each(false, true), each(true, false))
+  (lost, is_other_empty) = each(("log", false), ("log", true), ("other", false))
+  with_show(() => {
+    if has_moved { tear_log() }
+    run.perform()
+    (log, other) = if has_moved { ("grades.1", "grades.0") } else { ("grades.0", "grades.1") }
+    if not has_extent { remove_file("film/extent.grades") }
+    if is_other_empty { write_file("film/{other}", "") }
+
+    shots = output("list")
+    if lost == "other" {
+      remove_file("film/{other}")
+      expect run_command("film list") == missing(other)
+      added = output("add d")
+      expect output("list") == shots + added
+    } else if has_extent or not is_other_empty {  // An empty file by itself is no show.
+      remove_file("film/{log}")
+      before = files_in("film")
+      for command in every_command {
+        expect run_command("film {command}", input: "list\nadd z\n") == missing(log)
+        expect files_in("film") == before
+      }
+    }
+  })
+}
+
+// An interrupted move leaves some or all of the log in both files.
+test "whatever stopped the log's move, a lost file is replaced or named, and nothing else changes"
+    with scenarios {
+  name = each("grades.0", "grades.1")
+  with_show(() => {
+    digest = output("digest")
+    tear_log()
+    _ = simulate(() => run_command("film session"))
+    remove_file("film/{name}")
+
+    before = files_in("film")
+    result = run_command("film session", input: "digest\n")
+    if result.exit_code == 0 {
+      expect result.stdout == digest and output("digest") == digest
+    } else {
+      expect result == missing(name) and files_in("film") == before
+    }
+  })
+}
+
 fn missing(name: Str) -> CommandResult {
   CommandResult { exit_code: 3, stderr: "grades: the show's file {name} is missing\n" }
 }
