@@ -68,9 +68,12 @@ None.
   stand.
 - A show whose extent.grades is damaged is refused as incomplete, even if its log is whole.
 - A command that would change an incomplete show may repair the log's torn end before it refuses.
-- Only one of grades.0 and grades.1 holds the log at a time. If that one is lost, the show doesn't
-  open. If the other is, questions fail until a change or a session has replaced it. Either way, a
-  question names the file that's missing.
+- Only one of grades.0 and grades.1 holds the log at a time. If that one is lost, every command
+  names it, and leaves the folder as it was. If the other is, questions name it and fail until a
+  change or a session has replaced it.
+- To tell which of the two was lost, a change replays a copy of the other in $TMPDIR, or /tmp. If it
+  can't, or that isn't the whole show, it names the lost file and stops. An empty file with no
+  extent.grades beside it is no show, since an interrupted `init` can leave one.
 - A show's files, grades.0 and grades.1, start out readable only by their owner.
   extent.grades takes the permissions of grades.0 each time it's saved, and saving it needs
   permission to write in the folder.

@@ -108,6 +108,10 @@ there, every command exits with 3 and says that the show is incomplete, or that 
 or missing. That lasts until you copy the whole folder again. Have extent.grades copied first, as it
 is by a tool that goes in order of name.
 
+Only one of grades.0 and grades.1 holds the log at a time. If that one is missing, every command
+names it and leaves the folder alone, so that you can put it back. If the other is, questions name
+it, and the next change or session replaces it.
+
 These losses still go unnoticed, so compare digests when it matters:
 
 - Any from a folder with no extent.grades, such as a copy that stopped before it got to that file.
@@ -192,7 +196,7 @@ indexes and sums are checked as the program runs, and one that failed would stop
   changes.
 - That a show that has lost a change from a finished run is refused, and that no crash, failed write
   or question beside a writer causes that refusal.
-- That `init` leaves an existing show alone.
+- That `init` leaves an existing show alone, and so does any command if the log's file is missing.
 - Reading commands, and that a session reads a line as the command line reads the same words.
 - That a session splits its input into the right lines and skips no command, and that it simulates
   a change, instead of making it, just when the line starts with `crash`.

@@ -241,14 +241,18 @@ test "whatever stopped the log's move, a lost file is replaced or named, and not
     digest = output("digest")
     tear_log()
     _ = simulate(() => run_command("film session"))
-    remove_file("film/{name}")
 
-    before = files_in("film")
-    result = run_command("film session", input: "digest\n")
+    // This uses a copy, since a later power cut may still undo that session's writes.
+    for file, bytes in files_in("film") {
+      if file != name { write_file("copy/{file}", bytes) }
+    }
+
+    before = files_in("copy")
+    result = run_command("copy session", input: "digest\n")
     if result.exit_code == 0 {
-      expect result.stdout == digest and output("digest") == digest
+      expect result.stdout == digest and run_command("copy digest").stdout == digest
     } else {
-      expect result == missing(name) and files_in("film") == before
+      expect result == missing(name) and files_in("copy") == before
     }
   })
 }

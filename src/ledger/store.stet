@@ -43,6 +43,7 @@ pub fn create(folder: Path, bounds: Bounds) {
   claim before save_extent(_, _) { wal.BlockingLog.append returned _ }
   claim if succeeds { wal.BlockingLog.append returned _ and save_extent returned _ }
 
+  check_log_is_there(folder)
   var replay = start_replay(folder)
   var log = wal.open_blocking(folder, log_name, record => replay.add(record))
   check_complete(replay)
@@ -57,6 +58,7 @@ pub fn create(folder: Path, bounds: Bounds) {
 pub fn open(folder: Path) -> Ledger {
   claim if succeeds { check_complete returned _ }
 
+  check_log_is_there(folder)
   var replay = start_replay(folder)
 
   // Opening a log would create one, and a mistyped folder shouldn't get that.
@@ -76,6 +78,7 @@ pub fn open(folder: Path) -> Ledger {
 pub fn read(folder: Path) -> Show {
   claim if succeeds { check_complete returned _ }
 
+  if lost_file(folder) is some(name) { fail OpenError.missing_file(name) }
   start = start_replay(folder)
 
   // A writer that opens the log can spoil a read that's under way.
@@ -85,12 +88,7 @@ pub fn read(folder: Path) -> Show {
     max_attempts: 10,
     first_delay: 5ms,
   ) catch e {
-    if e.cause is not :missing { fail e }
-    if not has_log(folder) { fail OpenError.no_show }
-    for name in log_files {
-      if not io.exists("{folder}/{name}") { fail OpenError.missing_file(name) }
-    }
-
+    if e.cause is :missing and not has_log(folder) { fail OpenError.no_show }
     fail e
   }
 
@@ -142,6 +140,33 @@ fn save_extent(folder: io.Folder, extent: Extent) {
   } catch reason {
     fail ExtentNotSaved { reason }
   }
+}
+
+// Opening the log puts an empty file in place of a lost one. That would hide the loss, so it's only
+// allowed once the other file is known to have the whole show.
+fn check_log_is_there(folder: Path) {
+  lost = lost_file(folder) else return
+  replay = replay_without(folder, lost) catch _ { fail OpenError.missing_file(lost) }
+  if replay.show is none or replay.awaited is not none { fail OpenError.missing_file(lost) }
+}
+
+// A log can't be read unless it has both files, so this reads a copy.
+fn replay_without(folder: Path, lost: Str) -> Replay {
+  io.with_temp_folder(scratch => {
+    for name in log_files {
+      contents = if name == lost { List<u8>() } else { io.read("{folder}/{name}") }
+      io.save("{scratch}/{name}", contents, durable: false)
+    }
+
+    read_once(scratch, start_replay(folder))
+  })
+}
+
+// Returns the name of the log's file that's gone, if the folder has a show and just one of the two.
+fn lost_file(folder: Path) -> Text? {
+  if not has_log(folder) and not io.exists("{folder}/{extent_file}") { return none }
+  [lost] = log_files.filter(name => not io.exists("{folder}/{name}")) else return none
+  lost
 }
 
 // A `create` that was interrupted may leave an empty file, which isn't part of a show.
