@@ -1,7 +1,11 @@
 # Notes
 
 ## Open questions about the spec
-None.
+- Does a show count as replaced if its folder is moved away, and another takes the name? It does for
+  now, as the farm would read the other. The session exits with 3, but if its input ends first, the
+  moved show still gets its extent.grades.
+- Should a `chmod` that shuts a session's own user out of the folder stop it? It does for now, with
+  3, since it could no longer keep rule 16. One that only shuts it out of the files doesn't.
 
 ## Rules that must always hold
 1. A change that I was told is saved survives any crash, and a change that the crash interrupted is
@@ -25,6 +29,8 @@ None.
     whichever way their shots were added.
 14. An import never passes over a grade's element: it's applied, or the file is refused.
 15. Every name that `add` takes can be exported.
+16. A session never confirms or answers anything from a show that a finished copy has changed, and
+    never harms that copy, within the limits that README.md gives.
 
 ## Other rules
 - Each show declares its bounds when it's created, and keeps them for good. The defaults are 0.1 to
@@ -60,6 +66,11 @@ None.
   an option two values is malformed.
 - A session skips blank lines and those that start with `#`. It stops at once for anything that
   exits with 3. A carriage return before a line's first word, or after its last, counts as a space.
+- Removing one of an open show's files stops a session as a copy does, and so does a copy's first
+  file. It stops at its next line that isn't skipped, even one that would be refused. If it has made
+  no change and its input ends first, it ends as usual.
+- A session whose folder is moved, with nothing put in its place, still answers questions and saves
+  its extent.grades there. A change or a `crash` stops it.
 - A simulated crash copies the log to $TMPDIR, or /tmp. If it can't, the session stops. A session
   that's killed during one leaves the copy there.
 - Damage to a record that has a whole one after it is reported, and the show doesn't open.

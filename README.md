@@ -50,8 +50,8 @@ A session reports a refused or malformed line, carries on, and exits with 1. In 
 didn't mean. The earlier changes stay saved.
 
 The exit code is 1 if a command was refused, 2 for a malformed command line, and 3 if the disk or
-the output failed, the show is damaged, incomplete or in use, or a simulated crash gave other
-grades. [NOTES.md](NOTES.md) has the choices that were made where the spec is silent.
+the output failed, the show is damaged, incomplete, in use or replaced, or a simulated crash gave
+other grades. [NOTES.md](NOTES.md) has the choices that were made where the spec is silent.
 
 Questions are answered while a session is open, and may see a change that it's still saving. If the
 disk then refuses that change, it's taken back, and the next one gets its version number. So a grade
@@ -126,6 +126,24 @@ the changes that are whole, unless its log is damaged too, and is protected agai
 change. New changes reuse the lost version numbers, so replace every other copy, and check what was
 rendered from them.
 
+### Copying over an open session
+
+Once a copy has overwritten or replaced any of the show's files, or its folder, the session's next
+command prints nothing, says that the show was "replaced", and exits with 3. A session that has made
+a change does the same if its input ends first. The folder keeps the copy's grades and the copy's
+extent.grades. A copy with the same contents may stop a session too, and so may `touch`. Other runs'
+questions, reading the folder and `chmod` don't.
+
+It's still best to **close a session before you copy over its folder,** because of these limits:
+
+- A copy that lands during a command, or while a run is opening the show or ending, isn't noticed
+  until the next command, if there is one. The one under way may give an old answer or be confirmed,
+  and what it writes may damage the copy. So if the session was busy, copy the folder again.
+- A session goes by each file's identity, size and times. It can miss such a copy altogether if that
+  brings no new extent.grades. On a disk with a coarse clock, it can also miss one that keeps each
+  file's size, and lands within a tick of that file's last write.
+- A session whose own user may no longer look in the folder can't tell, so it stops with 3.
+
 ## What's proved
 
 These hold for a show, whatever changes it's given:
@@ -149,7 +167,7 @@ These hold for a show, whatever changes it's given:
   - It would break a bound, or make a value that isn't finite.
   - It needs a shot or a version that doesn't exist, or its range runs backward.
   - It adds a name that's taken, or imports one twice.
-  - The log can't save it.
+  - The log can't save it, or the run can't be sure that its show hasn't been replaced.
 - A run makes a change if and only if the log accepts it, and gives it to the log at most once. If
   the disk fails, the log may keep a change without accepting it, and the run then warns of that.
   The warning is only tested.
@@ -175,10 +193,9 @@ These hold for a command, once its words and any file that it names have been re
 - A strict session doesn't go on to its next line once one has been refused.
 - A line with no newline is never run.
 - A line with a carriage return between two of its words is never run, or skipped as a comment.
-
-The proofs are about the show as a run holds it in memory. A session reads the show only once, so
-**close it before you copy over its folder.** Otherwise it goes on answering from the old grades,
-and may report that an import changes nothing when the new copy has other grades.
+- A session prints and logs nothing for a line until it has looked for a copy over its show, and
+  found none. It looks at the files again before it saves extent.grades. **That looking finds a copy
+  is only tested,** and the other proofs are about the show as a run holds it in memory.
 
 The proofs stop at the log's library, at the words that are typed, at the XML that's read and at the
 text that's printed. Checking a change and applying it in memory are proved not to panic. Elsewhere,
@@ -196,6 +213,8 @@ indexes and sums are checked as the program runs, and one that failed would stop
   changes.
 - That a show that has lost a change from a finished run is refused, and that no crash, failed write
   or question beside a writer causes that refusal.
+- That a session notices a copy over its show, however it's made, and leaves it as it is. Also that
+  questions, reading and `chmod` don't stop one.
 - That `init` leaves an existing show alone, and so does any command if the log's file is missing.
 - Reading commands, and that a session reads a line as the command line reads the same words.
 - That a session splits its input into the right lines and skips no command, and that it simulates

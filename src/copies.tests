@@ -1,6 +1,7 @@
 // A session stops once a copy has been put over its show, and leaves that copy as it is.
 import file_details
 import io
+import sim
 import server/scenarios {
   HostProcess, becomes_true, main_host, read_file_bytes, run_command, start_command, write_file,
 }
@@ -124,6 +125,38 @@ test "a session stops at the first file of a copy, whichever that is" with scena
     session = start_session("add d")
     write_file("film/{name}", read_file_bytes("twin/{name}") else panic("the twin lacks a file"))
     expect_stop(session, each("list\n", ""))
+  })
+}
+
+// README.md allows for harm from the command that a copy lands in, but no later one may miss it.
+test "a copy that lands while a session opens or saves isn't missed afterward" with scenarios {
+  operation = each(1..=120)
+  with_twins(() => {
+    _ = output("set a --slope 1.1")
+    copied = run_command("twin set a --slope 1.3").stdout
+    files = files_in("twin")
+    (session, landed) = sim.pause_at_file_operation(
+      operation,
+      1m,
+      () => {
+        started = start_command("film session")
+        started.type_text("add d\n")
+        _ = started.wait_for_exit(10m)
+        started
+      },
+      _ => for name, contents in files { write_file("film/{name}", contents) },
+    )
+
+    if operation == 120 { expect landed is none }  // So no operation was left out.
+    if landed is none { return }
+
+    // Either it stops, or the copy came soon enough to be the show that it opened.
+    printed = session.stdout()
+    session.type_text("show a\n")
+    session.close_input()
+    code = session.wait_for_exit(1m)
+    expect (code, session.stdout()) == (3, printed)
+      or (code, session.stdout()) == (0, printed + copied)
   })
 }
 

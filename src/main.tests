@@ -425,7 +425,7 @@ test "a simulated crash replays to the same digest, and leaves the show alone" w
   })
 }
 
-// The session has a shot d, but its log is swapped for a copy that doesn't.
+// The session has a shot d, but the disk silently goes back to a log that doesn't.
 test "a simulated crash that gives other grades stops the session" with scenarios {
   (line, title) = each(
     ("crash", "crash"),
@@ -438,7 +438,7 @@ test "a simulated crash that gives other grades stops the session" with scenario
     session = start_command("film session")
     session.type_text("add d\n")
     expect becomes_true(1s, () => session.stdout().lines().size == 1)
-    write_file("film/grades.0", older)
+    main_host().edit_disk(disk => { disk.files["film/grades.0"] = older })
     session.type_text("{line}\nlist\n")
 
     expect session.wait_for_exit(1m) == 3

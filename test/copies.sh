@@ -29,15 +29,19 @@ chmod 640 film/grades.0 film/grades.1
 (umask 077 && "$PROGRAM" film add sh020)
 ls -l film/extent.grades | grep -q "^-rw-r-----"
 
-# A session's extent goes with its show, and not to another that has taken the folder's name.
+# A session's extent goes with its show, and not to another that has taken the folder's name. The
+# session says that its show was replaced.
 mkfifo lines receipts
-"$PROGRAM" film session <lines >receipts &
+"$PROGRAM" film session <lines >receipts 2>err &
 exec 3>lines 4<receipts
 echo "add sh030" >&3
 read -r _ <&4
 mv film moved
 mv review film
 exec 3>&-
-wait $!
+code=0
+wait $! || code=$?
+test "$code" = 3
+grep -q replaced err
 "$PROGRAM" film list >/dev/null
 grep -q '"records":104,' moved/extent.grades

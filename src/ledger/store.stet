@@ -12,8 +12,9 @@ import server/wal
 import ./extents { Extent, Replay }
 import ./records { Record }
 import ./show { Change, Show, has_effect, is_allowed, keeps_history }
+import ./watch { Replaced, Watch }
 
-const log_name = "grades"
+internal const log_name = "grades"
 internal const log_files: List<Text> = ["{log_name}.0", "{log_name}.1"]
 
 // This sorts before the log's files, so a copy that goes by name has it before any of the log.
@@ -28,7 +29,7 @@ pub data ExtentNotSaved { reason: io.Error }
 pub unique type Ledger {
   pub readonly show: Show,
   log: wal.BlockingLog,
-  folder: io.Folder,  // It's held open as the log is, so the extent follows a folder that's moved.
+  watch: Watch,
   extent: Extent,
   has_changed: Bool = false,
 }
@@ -64,12 +65,20 @@ pub fn open(folder: Path) -> Ledger {
   // Opening a log would create one, and a mistyped folder shouldn't get that.
   if not has_log(folder) { fail OpenError.no_show }
 
+  saved = replay.awaited
   log = wal.open_blocking(folder, log_name, record => replay.add(record))
   check_complete(replay)
+
+  // The watch can't see a copy that landed during the replay, but that brings its own extent. The
+  // only other new one is from a run that finished just before this one got the lock.
+  watching = Watch.new(folder, io.Folder.open_to_edit(folder))
+  latest = saved_extent(folder)
+  if latest != saved and latest != replay.extent { fail Replaced.file(extent_file) }
+
   Ledger {
     show: take replay.show else fail OpenError.no_show,
     log,
-    folder: io.Folder.open_to_edit(folder),
+    watch: watching,
     extent: replay.extent,
   }
 }
@@ -112,13 +121,17 @@ fn read_once(folder: Path, take start: Replay) -> Replay {
 // Loads the saved extent. That has to come before the log is read, as a writer may save a later
 // one.
 fn start_replay(folder: Path) -> Replay {
+  awaited = saved_extent(folder)
+  if awaited is not none and not has_log(folder) { fail OpenError.incomplete }
+  Replay { awaited }
+}
+
+fn saved_extent(folder: Path) -> Extent? {
   saved = io.read("{folder}/{extent_file}") catch io.Error { reason: :missing | :not_folder, .. } {
-    return Replay { awaited: none }  // An earlier release's show has no extent.
+    return none  // An earlier release's show has no extent.
   }
 
-  extent = json.decode_saved<Extent>(saved) catch _ { fail OpenError.damaged_extent }
-  if not has_log(folder) { fail OpenError.incomplete }
-  Replay { awaited: extent }
+  json.decode_saved<Extent>(saved) catch _ { fail OpenError.damaged_extent }
 }
 
 fn check_complete(replay: Replay) {
@@ -174,6 +187,15 @@ fn has_log(folder: Path) -> Bool {
   log_files.any(name => io.stat("{folder}/{name}") is some(file) and file.size > 0)
 }
 
+// Fails if a copy has been put over the show since it was opened. After any wait, call this before
+// the show is used again.
+pub fn Ledger.check_not_replaced(edit self) {
+  claim if succeeds { Watch.check_name returned _ and Watch.check_files returned _ }
+
+  @watch.check_name()
+  @watch.check_files(@extent)
+}
+
 // Makes a change, and returns once it's safe on the disk.
 pub fn Ledger.record(edit self, change: Change) {
   // Only a change that will replay is logged, and the show only takes one that was logged.
@@ -206,6 +228,7 @@ pub fn Ledger.record(edit self, change: Change) {
   if @show.refusal(change) is some(reason) { fail reason }
   record = bytes.encode(Record.change(change))
   @log.append(record)
+  @watch.note_append()
   @extent = @extent.plus(record)
   @has_changed = true
   @show.apply(change)
@@ -218,8 +241,18 @@ pub fn Ledger.is_durable(self) -> Bool { @log.is_ok() }
 // Ends a run. From then on, a log that lacks any of the changes so far is refused.
 pub fn Ledger.finish(take self) {
   claim before save_extent(_, saved) { old @has_changed and saved == old @extent }
-  claim if succeeds and old @has_changed { save_extent returned _ }
+  claim before save_extent(_, _) { Watch.check_files returned _ }
+  claim if succeeds and old @has_changed { save_extent returned _ and Watch.check_name returned _ }
 
   // Only an append shows that the records which were replayed are safe on the disk too.
-  if @has_changed { save_extent(@folder, @extent) }
+  if not @has_changed { return }
+
+  // The name is checked last, so a show that was moved away to make room still gets its extent.
+  {
+    @watch.check_files(@extent)
+    save_extent(@watch.folder, @extent)
+    @watch.check_name()
+  } catch io.Error(reason) {
+    fail ExtentNotSaved { reason }
+  }
 }

@@ -70,3 +70,13 @@ test "a run saves the extent once, however many changes it makes" {
   ledger.finish()
   expect Disk.write_at.calls.count(call => call.args.data.contains("checksum")) == 2
 }
+
+test "a change stands if its file can't be looked at afterward, but the run goes no further" {
+  create("show", bounds.usual)
+  var ledger = open("show")
+  FileInfo.stat.answer_next(:failed(:other))
+  ledger.record(:add("a"))
+  expect ledger.check_not_replaced() fails io.Error { .. }
+  expect ledger.finish() fails ExtentNotSaved { .. }
+  expect read("show").shots.size == 1
+}

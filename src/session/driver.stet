@@ -8,6 +8,7 @@ import system
 import ledger/drills { Recovery }
 import ledger/show { Change, Correction, Refusal, is_allowed }
 import ledger/store { ExtentNotSaved, Ledger, OpenError }
+import ledger/watch { Replaced }
 import ./commands { Command }
 import ./imports { BadFile }
 import ./reports
@@ -35,6 +36,7 @@ pub fn run(folder: Path, command: Command) -> u8 {
         complain(exit_failed, incomplete_text("its log has lost changes that were saved"))
       OpenError(:damaged_extent) =>
         complain(exit_failed, incomplete_text("its file {store.extent_file} is damaged"))
+      Replaced(replaced) => complain(exit_failed, replaced_text(replaced))
       ExtentNotSaved(unsaved) => complain(
         exit_failed,
         "the command was done, but {store.extent_file} wasn't saved: {unsaved.reason}",
@@ -143,6 +145,10 @@ fn run_line(edit ledger: Ledger, folder: Path, line: [u8]) {
       }
   }
 
+  // Nothing is answered, saved or confirmed without a fresh look for a copy over the show.
+  claim before print(_) { Ledger.check_not_replaced returned _ }
+  claim before Ledger.record(_, _) { Ledger.check_not_replaced returned _ }
+
   // A line's command is performed once, as it was read, or else it's only used in a drill.
   claim before perform(_, performed) {
     last parse returned some(parsed) and identical(performed, parsed)
@@ -152,13 +158,16 @@ fn run_line(edit ledger: Ledger, folder: Path, line: [u8]) {
   claim if succeeds and parse returned some(_) { (perform called) != (crash_during called) }
 
   content = line.trim()
-  if content.has('\r') {
+  has_return = content.has('\r')
+  if not has_return and (content.is_empty() or content.starts_with("#")) { return }
+
+  ledger.check_not_replaced()
+  if has_return {
     fail Refused {
       message: "the line has a carriage return in it, but only a newline can end a line",
     }
   }
 
-  if content.is_empty() or content.starts_with("#") { return }
   if not line.ends_with("\n") {
     fail Refused { message: "the line has no newline, so it may have been cut short" }
   }
@@ -225,13 +234,15 @@ fn perform(edit ledger: Ledger, command: Command) {
     Ledger.record returned _ or is_done_already returned true
   }
 
-  // A change that the show allows always gets as far as the log.
+  // A change that the show allows always gets as far as the log, unless a copy overtakes an import.
   claim command is :import(_, _) or corrections_for returned _
   claim after corrections_for(_) returned corrections {
     every change: Change {
       if asks_for(command, corrections, old ledger.show, change)
           and is_allowed(old ledger.show, change) {
-        Ledger.record called or is_done_already returned true
+        Ledger.record called
+          or is_done_already returned true
+          or (change is :import(_) and Ledger.check_not_replaced failed _)
       }
     }
   }
@@ -240,6 +251,8 @@ fn perform(edit ledger: Ledger, command: Command) {
   match step_for(ledger.show, command, corrections) {
     :print(text) => print(text)
     :record(change) => {
+      // An import's file may have been slow to arrive.
+      if change is :import(_) { ledger.check_not_replaced() }
       if not is_done_already(ledger, change) {
         ledger.record(change) catch Refusal(_) { panic("a change was refused after its check") }
       }
@@ -278,6 +291,16 @@ fn print(text: Str) {
 
 fn incomplete_text(reason: Str) -> Text {
   "the show is incomplete: {reason}. Copy the whole folder again"
+}
+
+fn replaced_text(replaced: Replaced) -> Text {
+  what: Text = match replaced {
+    :file(name) => "file {name} was replaced or removed"
+    :log => "log was replaced"
+    :folder => "folder was replaced"
+  }
+
+  "the show's {what} while this run had it open"
 }
 
 fn storage_text(failure: error.Error) -> Text {
