@@ -85,9 +85,7 @@
 - To tell which of the two was lost, a change replays a copy of the other in $TMPDIR, or /tmp. If it
   can't, or that isn't the whole show, it names the lost file and stops. An empty file with no
   extent.grades beside it is no show, since an interrupted `init` can leave one.
-- A show's files, grades.0 and grades.1, start out readable only by their owner.
-  extent.grades takes the permissions of grades.0 each time it's saved, and saving it needs
-  permission to write in the folder.
+- Saving extent.grades needs permission to write in the folder.
 - An export's range follows a ripple's rules, and giving only one end is malformed. A show with no
   shots exports an empty collection. A slope or saturation of -0 isn't below 0, so it's exported.
 - An import reads its file as UTF-8, whatever encoding it declares. An element's prefix is

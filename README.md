@@ -73,6 +73,11 @@ already has.
 even at the end, so upgrade the farm first. It exits with 3, and the show keeps all of its changes.
 An `add` that's plain, refused or only simulated by `crash` doesn't have that effect.
 
+**Very many late shots slow opening,** and so every command that isn't in a session. Each costs time
+in proportion to the number of shots: 3,000 of them added 0.06 s to a show of 3,000. With every shot
+added before all of the others, a show of 20,000 opened in 0.6 s, and one of 100,000 in 19 s. So add
+a whole reel in order, with a plain `add`.
+
 ## Exchanging ASC CDL files
 
 ```sh
@@ -118,7 +123,8 @@ These losses still go unnoticed, so compare digests when it matters:
   An earlier release's show has none until its next change.
 - Changes made since the last run that changed the show and finished: by a session that's still
   open, a run that was killed or exited with 3, or an earlier release. The next such run covers
-  them.
+  them. **A session that's ended by a signal counts as killed,** as with Ctrl-C, SIGTERM or a closed
+  terminal. So end one by ending its input, with Ctrl-D at a terminal.
 - Those that an older extent.grades doesn't cover, as when the whole folder is an older copy.
 
 If there's no better copy, **accept the loss by deleting extent.grades.** The show then opens with
@@ -143,6 +149,22 @@ It's still best to **close a session before you copy over its folder,** because 
   brings no new extent.grades. On a disk with a coarse clock, it can also miss one that keeps each
   file's size, and lands within a tick of that file's last write.
 - A session whose own user may no longer look in the folder can't tell, so it stops with 3.
+
+## Letting the farm in
+
+A show's folder and files start out private to their owner. A question has to read grades.0,
+grades.1 and extent.grades, so if the farm runs as another user, here in the group `farm`:
+
+```sh
+chgrp -R farm film && chmod -R g+rX film
+```
+
+That doesn't stop an open session. **Run it again after either of these,** which keep the farm out:
+
+- A change has replaced a lost grades.0 or grades.1. The new file starts out private.
+- A run couldn't give extent.grades the group of grades.0, whose permissions it takes each time it's
+  saved. It's then private, though the run only warns, and exits with 0. That happens after each
+  change by someone who isn't in that group, so add them to it.
 
 ## What's proved
 
@@ -193,7 +215,7 @@ These hold for a command, once its words and any file that it names have been re
 - A strict session doesn't go on to its next line once one has been refused.
 - A line with no newline is never run.
 - A line with a carriage return between two of its words is never run, or skipped as a comment.
-- A session prints and logs nothing for a line until it has looked for a copy over its show, and
+- A session doesn't answer, save or confirm a line until it has looked for a copy over its show, and
   found none. It looks at the files again before it saves extent.grades. **That looking finds a copy
   is only tested,** and the other proofs are about the show as a run holds it in memory.
 
@@ -241,6 +263,4 @@ indexes and sums are checked as the program runs, and one that failed would stop
 
 All versions are held in memory. A show with 3,000 shots, 100,000 changes and a million versions
 had a 15 MB log, and opened in 0.2 s and 140 MB. Importing or exporting 20,000 corrections took
-0.2 s at most. Each late shot slows opening in proportion to the number of shots: 3,000 of them
-added 0.06 s to that show. With every shot added before all of the others, a show of 20,000 opened
-in 0.6 s, and one of 100,000 in 19 s.
+0.2 s at most.

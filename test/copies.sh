@@ -29,6 +29,13 @@ chmod 640 film/grades.0 film/grades.1
 (umask 077 && "$PROGRAM" film add sh020)
 ls -l film/extent.grades | grep -q "^-rw-r-----"
 
+# A log file that's replaced is private, until README.md's command lets the group in again.
+rm film/grades.1
+"$PROGRAM" film session </dev/null
+ls -l film/grades.1 | grep -q "^-rw-------"
+chmod -R g+rX film
+ls -l film/grades.1 | grep -q "^-rw-r-----"
+
 # A session's extent goes with its show, and not to another that has taken the folder's name. The
 # session says that its show was replaced.
 mkfifo lines receipts
