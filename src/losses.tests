@@ -233,6 +233,20 @@ test "without its log a show is left as it is, and without the other file it tak
   })
 }
 
+test "a lost file isn't replaced if the other has only an older show" with scenarios {
+  scenarios.run(main.main, autostart: false, () => {
+    for command in ["init", "add a"] { _ = output(command) }
+    older = contents("grades.0")
+    _ = output("add b")
+    write_file("film/grades.0", older)
+    remove_file("film/grades.1")
+
+    before = files_in("film")
+    expect run_command("film add c") == missing("grades.1")
+    expect files_in("film") == before
+  })
+}
+
 // An interrupted move leaves some or all of the log in both files.
 test "whatever stopped the log's move, a lost file is replaced or named, and nothing else changes"
     with scenarios {
