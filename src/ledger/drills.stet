@@ -5,8 +5,9 @@ pub module
 import io
 import system
 import ./digest
+import ./layout { log_files }
 import ./show { Change }
-import ./store { Ledger, log_files }
+import ./store { Ledger }
 
 // The digest of the show that a restart would have, and how it compares with the one in memory.
 pub data Recovery { digest: Text, outcome: Outcome }

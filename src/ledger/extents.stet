@@ -11,6 +11,9 @@ pub data Extent { records: Size, checksum: u32 }
 
 pub Extent is Json { is_saved = true }
 
+// The extent of a log that has no records.
+pub const empty: Extent = Extent { records: 0, checksum: 0 }
+
 pub fn Extent.plus(self, record: [u8]) -> Extent {
   Extent { records: @records + 1, checksum: crc.crc32c(@checksum, record) }
 }
@@ -18,7 +21,7 @@ pub fn Extent.plus(self, record: [u8]) -> Extent {
 // A log as far as it's been replayed.
 pub data Replay {
   awaited: Extent?,  // the saved extent, until the replay reaches it
-  extent: Extent = Extent { records: 0, checksum: 0 },
+  extent: Extent = empty,
   show: Show? = none,
 }
 

@@ -10,15 +10,10 @@ import json
 import grade/bounds { Bounds }
 import server/wal
 import ./extents { Extent, Replay }
+import ./layout { extent_file, has_log, log_files, log_name }
 import ./records { Record }
 import ./show { Change, Show, has_effect, is_allowed, keeps_history }
 import ./watch { Replaced, Watch }
-
-internal const log_name = "grades"
-internal const log_files: List<Text> = ["{log_name}.0", "{log_name}.1"]
-
-// This sorts before the log's files, so a copy that goes by name has it before any of the log.
-pub const extent_file = "extent.grades"
 
 pub type OpenError = no_show | show_exists | missing_file(name: Text) | incomplete | damaged_extent
 
@@ -180,11 +175,6 @@ fn lost_file(folder: Path) -> Text? {
   if not has_log(folder) and not io.exists("{folder}/{extent_file}") { return none }
   [lost] = log_files.filter(name => not io.exists("{folder}/{name}")) else return none
   lost
-}
-
-// A `create` that was interrupted may leave an empty file, which isn't part of a show.
-fn has_log(folder: Path) -> Bool {
-  log_files.any(name => io.stat("{folder}/{name}") is some(file) and file.size > 0)
 }
 
 // Fails if a copy has been put over the show since it was opened. After any wait, call this before

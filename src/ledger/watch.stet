@@ -8,14 +8,12 @@ import system { FileTime }
 import unix
 import server/wal
 import ./extents { Extent }
-import ./store { extent_file, log_files, log_name }
+import ./layout { log_files, log_name, show_files }
 
 pub type Replaced = file(name: Text) | log | folder
 
 // Any write moves `changed`, even one that puts the time in `stat` back. But so does a chmod.
 data Stamp { stat: io.Stat, changed: FileTime }
-
-const show_files: List<Text> = log_files + [extent_file]
 
 internal type Watch {
   // It's held open as the log is, so the extent follows a folder that's moved.
@@ -45,7 +43,7 @@ internal fn Watch.check_files(edit self, extent: Extent) {
   if @rewritten(now).first() is some(at) { fail Replaced.file(show_files[at]) }
 
   // Only the log's records can tell a chmod from a copy that kept each file's size and time.
-  var found = Extent { records: 0, checksum: 0 }
+  var found = extents.empty
   wal.read(@path, log_name, record => {
     found = found.plus(record)
     true
@@ -70,7 +68,7 @@ internal fn Watch.note_append(edit self) {
 
   [at] = @rewritten(now) else return
   (some(before), some(after)) = (@stamps[at], now[at]) else return
-  if at < log_files.size and before.stat.is_same_file(after.stat) { @stamps[at] = after }
+  if log_files.has(show_files[at]) and before.stat.is_same_file(after.stat) { @stamps[at] = after }
 }
 
 // Returns the positions of the files that have been written, replaced, made or removed.

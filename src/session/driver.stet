@@ -6,6 +6,7 @@ import io
 import streams { LineReader, LineTooLong }
 import system
 import ledger/drills { Recovery }
+import ledger/layout { extent_file }
 import ledger/show { Change, Correction, Refusal, is_allowed }
 import ledger/store { ExtentNotSaved, Ledger, OpenError }
 import ledger/watch { Replaced }
@@ -35,11 +36,11 @@ pub fn run(folder: Path, command: Command) -> u8 {
       OpenError(:incomplete) =>
         complain(exit_failed, incomplete_text("its log has lost changes that were saved"))
       OpenError(:damaged_extent) =>
-        complain(exit_failed, incomplete_text("its file {store.extent_file} is damaged"))
+        complain(exit_failed, incomplete_text("its file {extent_file} is damaged"))
       Replaced(replaced) => complain(exit_failed, replaced_text(replaced))
       ExtentNotSaved(unsaved) => complain(
         exit_failed,
-        "the command was done, but {store.extent_file} wasn't saved: {unsaved.reason}",
+        "the command was done, but {extent_file} wasn't saved: {unsaved.reason}",
       )
       OutputLost(lost) =>
         complain(exit_failed, "the command was done, but its output was lost: {lost.reason}")
