@@ -6,19 +6,16 @@ pub module
 import backoff
 import bytes
 import io
-import json
 import grade/bounds { Bounds }
 import server/wal
-import ./extents { Extent, Replay }
+import ./extents { Extent, ExtentNotSaved }
 import ./layout { extent_file, has_log, log_files, log_name }
 import ./records { Record }
+import ./replays { Replay, check_complete }
 import ./show { Change, Show, has_effect, is_allowed, keeps_history }
 import ./watch { Replaced, Watch }
 
-pub type OpenError = no_show | show_exists | missing_file(name: Text) | incomplete | damaged_extent
-
-// The run's changes are in the log, and the extent may still be the earlier one.
-pub data ExtentNotSaved { reason: io.Error }
+pub type OpenError = no_show | show_exists | missing_file(name: Text)
 
 // A show that's open for changes. It keeps other writers out until it's dropped.
 pub unique type Ledger {
@@ -36,11 +33,13 @@ pub fn create(folder: Path, bounds: Bounds) {
   }
 
   claim before wal.BlockingLog.append(_, _) { check_complete returned _ }
-  claim before save_extent(_, _) { wal.BlockingLog.append returned _ }
-  claim if succeeds { wal.BlockingLog.append returned _ and save_extent returned _ }
+  claim before extents.save(_, _) { wal.BlockingLog.append returned _ }
+  claim if succeeds {
+    wal.BlockingLog.append returned _ and extents.save returned _
+  }
 
   check_log_is_there(folder)
-  var replay = start_replay(folder)
+  var replay = replays.start(folder)
   var log = wal.open_blocking(folder, log_name, record => replay.add(record))
   check_complete(replay)
   if replay.show is not none { fail OpenError.show_exists }
@@ -48,14 +47,14 @@ pub fn create(folder: Path, bounds: Bounds) {
   opened = io.Folder.open_to_edit(folder)
   declaration = bytes.encode(Record.declare(bounds))
   log.append(declaration)
-  save_extent(opened, replay.extent.plus(declaration))
+  extents.save(opened, replay.extent.plus(declaration))
 }
 
 pub fn open(folder: Path) -> Ledger {
   claim if succeeds { check_complete returned _ }
 
   check_log_is_there(folder)
-  var replay = start_replay(folder)
+  var replay = replays.start(folder)
 
   // Opening a log would create one, and a mistyped folder shouldn't get that.
   if not has_log(folder) { fail OpenError.no_show }
@@ -67,7 +66,7 @@ pub fn open(folder: Path) -> Ledger {
   // The watch can't see a copy that landed during the replay, but that brings its own extent. The
   // only other new one is from a run that finished just before this one got the lock.
   watching = Watch.new(folder, io.Folder.open_to_edit(folder))
-  latest = saved_extent(folder)
+  latest = extents.load(folder)
   if latest != saved and latest != replay.extent { fail Replaced.file(extent_file) }
 
   Ledger {
@@ -83,11 +82,11 @@ pub fn read(folder: Path) -> Show {
   claim if succeeds { check_complete returned _ }
 
   if lost_file(folder) is some(name) { fail OpenError.missing_file(name) }
-  start = start_replay(folder)
+  start = replays.start(folder)
 
   // A writer that opens the log can spoil a read that's under way.
   replay = backoff.retry(
-    () => read_once(folder, start),
+    () => replays.read_log(folder, start),
     should_retry: e => e.cause is :busy,
     max_attempts: 10,
     first_delay: 5ms,
@@ -107,49 +106,6 @@ pub fn read(folder: Path) -> Show {
   take replay.show else fail OpenError.no_show
 }
 
-fn read_once(folder: Path, take start: Replay) -> Replay {
-  var replay = start
-  wal.read(folder, log_name, record => replay.add(record))
-  replay
-}
-
-// Loads the saved extent. That has to come before the log is read, as a writer may save a later
-// one.
-fn start_replay(folder: Path) -> Replay {
-  awaited = saved_extent(folder)
-  if awaited is not none and not has_log(folder) { fail OpenError.incomplete }
-  Replay { awaited }
-}
-
-fn saved_extent(folder: Path) -> Extent? {
-  saved = io.read("{folder}/{extent_file}") catch io.Error { reason: :missing | :not_folder, .. } {
-    return none  // An earlier release's show has no extent.
-  }
-
-  json.decode_saved<Extent>(saved) catch _ { fail OpenError.damaged_extent }
-}
-
-fn check_complete(replay: Replay) {
-  claim succeeds == (replay.awaited is none)
-
-  if replay.awaited is not none { fail OpenError.incomplete }
-}
-
-// Replaces the extent atomically, under the log's lock. Whoever may read the log has to read this
-// too, so it gets the log's permissions, which `io.save` wouldn't give it.
-fn save_extent(folder: io.Folder, extent: Extent) {
-  draft_name = "{extent_file}.new"
-  {
-    folder.remove(draft_name, durable: false)  // A crash may have left one.
-    draft = folder.create_new(draft_name, replacing: log_files[0])
-    draft.add(json.encode(extent))
-    draft.close()
-    folder.rename(draft_name, extent_file)
-  } catch reason {
-    fail ExtentNotSaved { reason }
-  }
-}
-
 // Opening the log puts an empty file in place of a lost one. That would hide the loss, so it's only
 // allowed once the other file is known to have the whole show.
 fn check_log_is_there(folder: Path) {
@@ -166,7 +122,7 @@ fn replay_without(folder: Path, lost: Str) -> Replay {
       io.save("{scratch}/{name}", contents, durable: false)
     }
 
-    read_once(scratch, start_replay(folder))
+    replays.read_log(scratch, replays.start(folder))
   })
 }
 
@@ -230,9 +186,9 @@ pub fn Ledger.is_durable(self) -> Bool { @log.is_ok() }
 
 // Ends a run. From then on, a log that lacks any of the changes so far is refused.
 pub fn Ledger.finish(take self) {
-  claim before save_extent(_, saved) { old @has_changed and saved == old @extent }
-  claim before save_extent(_, _) { Watch.check_files returned _ }
-  claim if succeeds and old @has_changed { save_extent returned _ and Watch.check_name returned _ }
+  claim before extents.save(_, saved) { old @has_changed and saved == old @extent }
+  claim before extents.save(_, _) { Watch.check_files returned _ }
+  claim if succeeds and old @has_changed { extents.save returned _ and Watch.check_name returned _ }
 
   // Only an append shows that the records which were replayed are safe on the disk too.
   if not @has_changed { return }
@@ -240,7 +196,7 @@ pub fn Ledger.finish(take self) {
   // The name is checked last, so a show that was moved away to make room still gets its extent.
   {
     @watch.check_files(@extent)
-    save_extent(@watch.folder, @extent)
+    extents.save(@watch.folder, @extent)
     @watch.check_name()
   } catch io.Error(reason) {
     fail ExtentNotSaved { reason }

@@ -6,9 +6,10 @@ import io
 import streams { LineReader, LineTooLong }
 import system
 import ledger/drills { Recovery }
+import ledger/extents { ExtentNotSaved, Incomplete }
 import ledger/layout { extent_file }
 import ledger/show { Change, Correction, Refusal, is_allowed }
-import ledger/store { ExtentNotSaved, Ledger, OpenError }
+import ledger/store { Ledger, OpenError }
 import ledger/watch { Replaced }
 import ./commands { Command }
 import ./imports { BadFile }
@@ -33,9 +34,9 @@ pub fn run(folder: Path, command: Command) -> u8 {
       OpenError(:no_show) => complain(exit_refused, "there's no show there. Start one with init")
       OpenError(:show_exists) => complain(exit_refused, "the show already exists")
       OpenError(:missing_file(name)) => complain(exit_failed, "the show's file {name} is missing")
-      OpenError(:incomplete) =>
+      Incomplete(:lost_changes) =>
         complain(exit_failed, incomplete_text("its log has lost changes that were saved"))
-      OpenError(:damaged_extent) =>
+      Incomplete(:damaged_extent) =>
         complain(exit_failed, incomplete_text("its file {extent_file} is damaged"))
       Replaced(replaced) => complain(exit_failed, replaced_text(replaced))
       ExtentNotSaved(unsaved) => complain(
