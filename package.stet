@@ -8,5 +8,5 @@ folder src/session trusted
 limits src/main.stet
   may read anything
   may edit $1, $TMPDIR, /tmp
-  only src/ledger/store, src/ledger/extents, src/ledger/drills may use files except files.read
+  only src/ledger/store, src/ledger/extents, src/ledger/images may use files except files.read
   only src/session/driver may use system.any_path

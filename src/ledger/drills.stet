@@ -2,10 +2,9 @@
 // opens that as a restart would, so a drill never puts the show itself at risk.
 pub module
 
-import io
 import system
 import ./digest
-import ./layout { log_files }
+import ./images { Image }
 import ./show { Change }
 import ./store { Ledger }
 
@@ -14,12 +13,9 @@ pub data Recovery { digest: Text, outcome: Outcome }
 
 pub type Outcome = without_change | with_change | different
 
-// The contents of each of the log's files.
-type Image = List<List<u8>>
-
 // Simulates a kill between two changes. `ledger` has to be the one that's open in `folder`.
 pub fn crash(ledger: Ledger, folder: Path) -> Recovery {
-  recover(read_image(folder), before: digest.of(ledger.show), after: none)
+  recover(images.read(folder), before: digest.of(ledger.show), after: none)
 }
 
 pub data Interruption { halfway: Recovery, written: Recovery }
@@ -28,11 +24,11 @@ pub data Interruption { halfway: Recovery, written: Recovery }
 // but not yet confirmed. Only a copy of the show takes the change.
 pub fn crash_during(ledger: Ledger, folder: Path, change: Change) -> Interruption {
   before = digest.of(ledger.show)
-  with_copy(read_image(folder), scratch => {
+  images.with_copy(images.read(folder), scratch => {
     var rehearsal = store.open(scratch)
-    unwritten = read_image(scratch)
+    unwritten = images.read(scratch)
     rehearsal.record(change)
-    written = read_image(scratch)
+    written = images.read(scratch)
     after = digest.of(rehearsal.show)
     torn = List.filled_by(written.size, i => tear(unwritten[i], written[i]))
     Interruption { halfway: recover(torn, before, after), written: recover(written, before, after) }
@@ -40,7 +36,7 @@ pub fn crash_during(ledger: Ledger, folder: Path, change: Change) -> Interruptio
 }
 
 fn recover(image: Image, before: Text, after: Text?) -> Recovery {
-  found = with_copy(image, scratch => {
+  found = images.with_copy(image, scratch => {
     with Log = Silence {} { digest.of(store.open(scratch).show) }
   })
 
@@ -78,13 +74,4 @@ fn tear(before: [u8], after: [u8]) -> List<u8> {
   start = first else return copy after
   middle = (start + last + 1) / 2
   concat([after[..middle], before[min(middle, before.size)..]])
-}
-
-fn read_image(folder: Path) -> Image { log_files.map(name => io.read("{folder}/{name}")) }
-
-fn with_copy<T: Owned, E>(image: Image, f: fn(Path) -> T fails E) -> T {
-  io.with_temp_folder(scratch => {
-    for i, name in log_files { io.save("{scratch}/{name}", image[i], durable: false) }
-    f(scratch)
-  })
 }

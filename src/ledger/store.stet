@@ -10,12 +10,13 @@ import grade/bounds { Bounds }
 import server/wal
 import ./extents { Extent, ExtentNotSaved }
 import ./layout { extent_file, has_log, log_files, log_name }
+import ./lost_files
 import ./records { Record }
-import ./replays { Replay, check_complete }
+import ./replays { check_complete }
 import ./show { Change, Show, has_effect, is_allowed, keeps_history }
 import ./watch { Replaced, Watch }
 
-pub type OpenError = no_show | show_exists | missing_file(name: Text)
+pub type OpenError = no_show | show_exists
 
 // A show that's open for changes. It keeps other writers out until it's dropped.
 pub unique type Ledger {
@@ -38,7 +39,7 @@ pub fn create(folder: Path, bounds: Bounds) {
     wal.BlockingLog.append returned _ and extents.save returned _
   }
 
-  check_log_is_there(folder)
+  lost_files.check_log_is_there(folder)
   var replay = replays.start(folder)
   var log = wal.open_blocking(folder, log_name, record => replay.add(record))
   check_complete(replay)
@@ -53,7 +54,7 @@ pub fn create(folder: Path, bounds: Bounds) {
 pub fn open(folder: Path) -> Ledger {
   claim if succeeds { check_complete returned _ }
 
-  check_log_is_there(folder)
+  lost_files.check_log_is_there(folder)
   var replay = replays.start(folder)
 
   // Opening a log would create one, and a mistyped folder shouldn't get that.
@@ -81,7 +82,7 @@ pub fn open(folder: Path) -> Ledger {
 pub fn read(folder: Path) -> Show {
   claim if succeeds { check_complete returned _ }
 
-  if lost_file(folder) is some(name) { fail OpenError.missing_file(name) }
+  lost_files.check_both_are_there(folder)
   start = replays.start(folder)
 
   // A writer that opens the log can spoil a read that's under way.
@@ -104,33 +105,6 @@ pub fn read(folder: Path) -> Show {
   }
 
   take replay.show else fail OpenError.no_show
-}
-
-// Opening the log puts an empty file in place of a lost one. That would hide the loss, so it's only
-// allowed once the other file is known to have the whole show.
-fn check_log_is_there(folder: Path) {
-  lost = lost_file(folder) else return
-  replay = replay_without(folder, lost) catch _ { fail OpenError.missing_file(lost) }
-  if replay.show is none or replay.awaited is not none { fail OpenError.missing_file(lost) }
-}
-
-// A log can't be read unless it has both files, so this reads a copy.
-fn replay_without(folder: Path, lost: Str) -> Replay {
-  io.with_temp_folder(scratch => {
-    for name in log_files {
-      contents = if name == lost { List<u8>() } else { io.read("{folder}/{name}") }
-      io.save("{scratch}/{name}", contents, durable: false)
-    }
-
-    replays.read_log(scratch, replays.start(folder))
-  })
-}
-
-// Returns the name of the log's file that's gone, if the folder has a show and just one of the two.
-fn lost_file(folder: Path) -> Text? {
-  if not has_log(folder) and not io.exists("{folder}/{extent_file}") { return none }
-  [lost] = log_files.filter(name => not io.exists("{folder}/{name}")) else return none
-  lost
 }
 
 // Fails if a copy has been put over the show since it was opened. After any wait, call this before

@@ -8,6 +8,7 @@ import system
 import ledger/drills { Recovery }
 import ledger/extents { ExtentNotSaved, Incomplete }
 import ledger/layout { extent_file }
+import ledger/lost_files { MissingFile }
 import ledger/show { Change, Correction, Refusal, is_allowed }
 import ledger/store { Ledger, OpenError }
 import ledger/watch { Replaced }
@@ -33,7 +34,7 @@ pub fn run(folder: Path, command: Command) -> u8 {
       Refused(refused) => complain(exit_refused, refused.message)
       OpenError(:no_show) => complain(exit_refused, "there's no show there. Start one with init")
       OpenError(:show_exists) => complain(exit_refused, "the show already exists")
-      OpenError(:missing_file(name)) => complain(exit_failed, "the show's file {name} is missing")
+      MissingFile(file) => complain(exit_failed, "the show's file {file.name} is missing")
       Incomplete(:lost_changes) =>
         complain(exit_failed, incomplete_text("its log has lost changes that were saved"))
       Incomplete(:damaged_extent) =>
