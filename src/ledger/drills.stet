@@ -13,18 +13,18 @@ pub data Recovery { digest: Text, outcome: Outcome }
 
 pub type Outcome = without_change | with_change | different
 
-// Simulates a kill between two changes. `ledger` has to be the one that's open in `folder`.
-pub fn crash(ledger: Ledger, folder: Path) -> Recovery {
-  recover(images.read(folder), before: digest.of(ledger.show), after: none)
+// Simulates a kill between two changes.
+pub fn crash(ledger: Ledger) -> Recovery {
+  recover(images.read(ledger.path()), before: digest.of(ledger.show), after: none)
 }
 
 pub data Interruption { halfway: Recovery, written: Recovery }
 
 // Simulates two power cuts during a change: with half of it on the disk, and with all of it there
 // but not yet confirmed. Only a copy of the show takes the change.
-pub fn crash_during(ledger: Ledger, folder: Path, change: Change) -> Interruption {
+pub fn crash_during(ledger: Ledger, change: Change) -> Interruption {
   before = digest.of(ledger.show)
-  images.with_copy(images.read(folder), scratch => {
+  images.with_copy(images.read(ledger.path()), scratch => {
     var rehearsal = store.open(scratch)
     unwritten = images.read(scratch)
     rehearsal.record(change)

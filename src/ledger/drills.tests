@@ -16,9 +16,14 @@ test "a drill notices a log that doesn't match the show in memory" {
   for folder in ["one", "two"] { store.create("./{folder}", bounds.usual) }
   var ledger = store.open("one")
   ledger.record(:add("a"))
-  expect crash(ledger, "one").outcome == :without_change
-  expect crash(ledger, "two").outcome == :different
-  expect crash_during(ledger, "two", :add("b")).halfway.outcome == :different
+  expect crash(ledger).outcome == :without_change
+
+  for name, contents in copy Disk.files {
+    if name.strip_prefix("two/") is some(file) { Disk.files["one/{file}"] = contents }
+  }
+
+  expect crash(ledger).outcome == :different
+  expect crash_during(ledger, :add("b")).halfway.outcome == :different
 }
 
 // A drill that tore nothing would give the same digest, so this watches the disk.
@@ -26,7 +31,7 @@ test "a drill really recovers from half of a record" {
   store.create("show", bounds.usual)
   ledger = store.open("show")
   name = "start{"-".repeat(200)}end"
-  _ = crash_during(ledger, "show", :add(name))
+  _ = crash_during(ledger, :add(name))
 
   // The drill saves the half after the rest of the log. Then recovery sets it aside by itself.
   halves = Disk.write_at.calls
@@ -54,7 +59,7 @@ test "each kind of change is lost if it's torn, and kept if it's written" {
 
     for change in changes {
       before = digest.of(ledger.show)
-      cuts = crash_during(ledger, "show", change)
+      cuts = crash_during(ledger, change)
       ledger.record(change)
       expect cuts.halfway == Recovery { digest: before, outcome: :without_change }
       expect cuts.written == Recovery { digest: digest.of(ledger.show), outcome: :with_change }

@@ -107,6 +107,9 @@ pub fn read(folder: Path) -> Show {
   take replay.show else fail OpenError.no_show
 }
 
+// Returns the path that the show was opened by.
+internal fn Ledger.path(self) -> Path { @watch.path }
+
 // Fails if a copy has been put over the show since it was opened. After any wait, call this before
 // the show is used again.
 pub fn Ledger.check_not_replaced(edit self) {

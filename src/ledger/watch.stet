@@ -18,7 +18,7 @@ data Stamp { stat: io.Stat, changed: FileTime }
 internal type Watch {
   // It's held open as the log is, so the extent follows a folder that's moved.
   pub readonly folder: io.Folder,
-  path: Path,
+  pub readonly path: Path,
   folder_stat: io.Stat,
   stamps: List<Stamp?>,       // for each of `show_files`, as this run last left it
   failure: io.Error? = none,  // why they couldn't be taken after an append

@@ -96,20 +96,20 @@ fn dispatch(folder: Path, command: Command) -> u8 {
 
 // A mistake in one line only ends a strict session, but a failure of the disk ends any.
 fn run_session(folder: Path, is_strict: Bool) -> u8 {
-  claim before run_line(_, _, _) {
+  claim before run_line(_, _) {
     not (run_line failed DrillFailed(_)) and not (run_line failed OutputLost(_))
   }
 
-  claim before run_line(_, _, _) { not (is_strict and run_line failed Refused(_)) }
+  claim before run_line(_, _) { not (is_strict and run_line failed Refused(_)) }
 
   // It finishes even after a refused line, and no change comes later.
   claim if succeeds { Ledger.finish returned _ }
-  claim before run_line(_, _, _) { Ledger.finish never called }
+  claim before run_line(_, _) { Ledger.finish never called }
 
   var ledger = store.open(folder), exit_code: u8 = 0
   var input = LineReader.new(system.no_limit)
   while next_line(edit input) {
-    run_line(edit ledger, folder, current_line(input)) catch Refused(refused) {
+    run_line(edit ledger, current_line(input)) catch Refused(refused) {
       exit_code = complain(exit_refused, "line {input.number}: {refused.message}")
       if is_strict { break }
     }
@@ -129,7 +129,7 @@ fn current_line(input: LineReader) -> [u8] {
   if input.number == 1 { line.strip_prefix(byte_order_mark) else line } else { line }
 }
 
-fn run_line(edit ledger: Ledger, folder: Path, line: [u8]) {
+fn run_line(edit ledger: Ledger, line: [u8]) {
   // A line that has lost its end is never run, or even read as a command.
   claim if line.last() != '\n' {
     parse never called and perform never called and drills.crash never called and print never called
@@ -142,8 +142,8 @@ fn run_line(edit ledger: Ledger, folder: Path, line: [u8]) {
 
   // A session never goes on after a simulated crash has given other grades.
   claim if succeeds or fails Refused(_) {
-    every drills.crash(_, _) returned recovery { recovery.outcome is not :different }
-      and every drills.crash_during(_, _, _) returned cuts {
+    every drills.crash(_) returned recovery { recovery.outcome is not :different }
+      and every drills.crash_during(_, _) returned cuts {
         cuts.halfway.outcome is not :different and cuts.written.outcome is not :different
       }
   }
@@ -178,8 +178,8 @@ fn run_line(edit ledger: Ledger, folder: Path, line: [u8]) {
   text = line.utf8() else fail Refused { message: "the line isn't UTF-8" }
   words = text.words().list()
   match words {
-    ["crash"] => report_drill("crash", drills.crash(ledger, folder))
-    ["crash", ..] => if parse(words[1..]) is some(command) { crash_during(ledger, folder, command) }
+    ["crash"] => report_drill("crash", drills.crash(ledger))
+    ["crash", ..] => if parse(words[1..]) is some(command) { crash_during(ledger, command) }
     else => if parse(words) is some(command) { perform(edit ledger, command) }
   }
 }
@@ -192,12 +192,12 @@ spec fn has_return_between_words(line: [u8]) -> Bool {
   }
 }
 
-fn crash_during(ledger: Ledger, folder: Path, command: Command) {
+fn crash_during(ledger: Ledger, command: Command) {
   :record(change) = step_for(ledger.show, command, corrections_for(command))
     else fail Refused { message: "only a change can follow crash" }
 
   // The copy wasn't the show that allowed the change.
-  cuts = drills.crash_during(ledger, folder, change) catch Refusal(_) { fail DrillFailed {} }
+  cuts = drills.crash_during(ledger, change) catch Refusal(_) { fail DrillFailed {} }
   report_drill("crash halfway through the write", cuts.halfway)
   report_drill("crash after the write", cuts.written)
 }
