@@ -9,4 +9,4 @@ limits src/main.stet
   may read anything
   may edit $1, $TMPDIR, /tmp
   only src/ledger/store, src/ledger/extents, src/ledger/images may use files except files.read
-  only src/session/driver may use system.any_path
+  only src/session/import_files may use system.any_path

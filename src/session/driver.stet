@@ -1,56 +1,26 @@
 // Runs commands against a show's folder, and reports how they went.
 pub module
 
-import error
 import io
 import streams { LineReader, LineTooLong }
 import system
 import ledger/drills { Recovery }
-import ledger/extents { ExtentNotSaved, Incomplete }
-import ledger/layout { extent_file }
-import ledger/lost_files { MissingFile }
 import ledger/show { Change, Correction, Refusal, is_allowed }
-import ledger/store { Ledger, OpenError }
-import ledger/watch { Replaced }
+import ledger/store { Ledger }
 import ./commands { Command }
-import ./imports { BadFile }
+import ./failures { DrillFailed, OutputLost, Refused }
+import ./import_files
 import ./reports
-import ./steps { Refused, asks_for, step_for }
+import ./steps { asks_for, step_for }
 
-const exit_refused: u8 = 1
-const exit_failed: u8 = 3
 const byte_order_mark = "\u{feff}"
-
-type OutputLost { reason: io.Error }
-type DrillFailed {}
 
 // Runs one command, and returns the exit code.
 pub fn run(folder: Path, command: Command) -> u8 {
   // So the claims about when a change is confirmed cover all of the output.
   claim never uses Console except [print]
 
-  dispatch(folder, command) catch e {
-    return match e {
-      Refused(refused) => complain(exit_refused, refused.message)
-      OpenError(:no_show) => complain(exit_refused, "there's no show there. Start one with init")
-      OpenError(:show_exists) => complain(exit_refused, "the show already exists")
-      MissingFile(file) => complain(exit_failed, "the show's file {file.name} is missing")
-      Incomplete(:lost_changes) =>
-        complain(exit_failed, incomplete_text("its log has lost changes that were saved"))
-      Incomplete(:damaged_extent) =>
-        complain(exit_failed, incomplete_text("its file {extent_file} is damaged"))
-      Replaced(replaced) => complain(exit_failed, replaced_text(replaced))
-      ExtentNotSaved(unsaved) => complain(
-        exit_failed,
-        "the command was done, but {extent_file} wasn't saved: {unsaved.reason}",
-      )
-      OutputLost(lost) =>
-        complain(exit_failed, "the command was done, but its output was lost: {lost.reason}")
-      DrillFailed(_) => complain(exit_failed, "the log doesn't replay to this session's grades")
-      io.Error(failure) => complain(exit_failed, "{failure}")
-      error.Error(failure) => complain(exit_failed, storage_text(failure))
-    }
-  }
+  failures.exit_code_of(() => dispatch(folder, command))
 }
 
 fn dispatch(folder: Path, command: Command) -> u8 {
@@ -110,7 +80,7 @@ fn run_session(folder: Path, is_strict: Bool) -> u8 {
   var input = LineReader.new(system.no_limit)
   while next_line(edit input) {
     run_line(edit ledger, current_line(input)) catch Refused(refused) {
-      exit_code = complain(exit_refused, "line {input.number}: {refused.message}")
+      exit_code = failures.report_refusal("line {input.number}: {refused.message}")
       if is_strict { break }
     }
   }
@@ -273,53 +243,11 @@ fn is_done_already(ledger: Ledger, change: Change) -> Bool {
   change is :import(corrections) and corrections.is_empty() and ledger.is_durable()
 }
 
-// Reads an import's file. A session's lines come from the user, so they may name any file.
 fn corrections_for(command: Command) -> List<Correction> {
   :import(file, matching) = command else return []
-  contents = io.read(system.any_path(file)) catch e { fail Refused { message: "{e.unquoted()}" } }
-  imports.corrections(contents, matching.stand_in) catch e {
-    fail Refused { message: bad_file_text(file, e) }
-  }
-}
-
-fn bad_file_text(file: Str, bad: BadFile) -> Text {
-  line = if bad.line is some(number) { ":{number}" } else { "" }
-  shot = if bad.shot is some(name) { "in {name}, " } else { "" }
-  "{file}{line}: {shot}{bad.problem}"
+  import_files.corrections_in(file, matching.stand_in)
 }
 
 fn print(text: Str) {
   io.write_stdout(text) catch reason { fail OutputLost { reason } }
-}
-
-fn incomplete_text(reason: Str) -> Text {
-  "the show is incomplete: {reason}. Copy the whole folder again"
-}
-
-fn replaced_text(replaced: Replaced) -> Text {
-  what: Text = match replaced {
-    :file(name) => "file {name} was replaced or removed"
-    :log => "log was replaced"
-    :folder => "folder was replaced"
-  }
-
-  "the show's {what} while this run had it open"
-}
-
-fn storage_text(failure: error.Error) -> Text {
-  if failure.cause is :busy and failure.had_no_effect() {
-    return "the show is in use by another run"
-  }
-
-  doubt = if failure.had_no_effect() {
-    ""
-  } else {
-    ". The change may have been saved, so look before you repeat it"
-  }
-
-  "{failure.operator_message()}{doubt}"
-}
-
-fn complain(exit_code: u8, message: Str) -> u8 {
-  io.report(exit_code, "grades: {system.unquoted_line(message)}")
 }

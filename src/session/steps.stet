@@ -6,12 +6,10 @@ import ledger/show {
 }
 import ./commands { Channels, Command, Controls, NewName, Placement, Selection }
 import ./exports
+import ./failures { Refused }
 import ./reports
 
 pub type Step = record(Change) | print(Text)
-
-// A command that can't be done. Nothing has changed.
-pub data Refused { message: Text }
 
 // `corrections` are those in an import's file. Other commands have none.
 pub fn step_for(show: Show, command: Command, corrections: [Correction]) -> Step {
