@@ -2,18 +2,15 @@
 pub module
 
 import io
-import streams { LineReader, LineTooLong }
-import system
 import ledger/drills { Recovery }
 import ledger/show { Change, Correction, Refusal, is_allowed }
 import ledger/store { Ledger }
 import ./commands { Command }
 import ./failures { DrillFailed, OutputLost, Refused }
 import ./import_files
+import ./lines
 import ./reports
 import ./steps { asks_for, step_for }
-
-const byte_order_mark = "\u{feff}"
 
 // Runs one command, and returns the exit code.
 pub fn run(folder: Path, command: Command) -> u8 {
@@ -77,26 +74,16 @@ fn run_session(folder: Path, is_strict: Bool) -> u8 {
   claim before run_line(_, _) { Ledger.finish never called }
 
   var ledger = store.open(folder), exit_code: u8 = 0
-  var input = LineReader.new(system.no_limit)
-  while next_line(edit input) {
-    run_line(edit ledger, current_line(input)) catch Refused(refused) {
-      exit_code = failures.report_refusal("line {input.number}: {refused.message}")
+  var input = lines.Input.new()
+  while input.advance() {
+    run_line(edit ledger, input.line()) catch Refused(refused) {
+      exit_code = failures.report_refusal("line {input.line_number()}: {refused.message}")
       if is_strict { break }
     }
   }
 
   ledger.finish()
   exit_code
-}
-
-fn next_line(edit input: LineReader) -> Bool {
-  input.next(() => io.read_stdin_chunk()) catch LineTooLong(_) { panic("lines have no limit") }
-}
-
-// Keeps the line's ending, which is the only sign that all of it arrived.
-fn current_line(input: LineReader) -> [u8] {
-  line = input.line_with_ending()
-  if input.number == 1 { line.strip_prefix(byte_order_mark) else line } else { line }
 }
 
 fn run_line(edit ledger: Ledger, line: [u8]) {
@@ -130,23 +117,15 @@ fn run_line(edit ledger: Ledger, line: [u8]) {
   claim before perform(_, _) { perform never called and print never called }
   claim if succeeds and parse returned some(_) { (perform called) != (crash_during called) }
 
-  content = line.trim()
-  has_return = content.has('\r')
-  if not has_return and (content.is_empty() or content.starts_with("#")) { return }
-
+  content = lines.content_of(line) else return
   ledger.check_not_replaced()
-  if has_return {
-    fail Refused {
-      message: "the line has a carriage return in it, but only a newline can end a line",
-    }
+  match content {
+    :words(words) => run_words(edit ledger, words)
+    :flawed(flaw) => fail Refused { message: flaw.message }
   }
+}
 
-  if not line.ends_with("\n") {
-    fail Refused { message: "the line has no newline, so it may have been cut short" }
-  }
-
-  text = line.utf8() else fail Refused { message: "the line isn't UTF-8" }
-  words = text.words().list()
+fn run_words(edit ledger: Ledger, words: [Str]) {
   match words {
     ["crash"] => report_drill("crash", drills.crash(ledger))
     ["crash", ..] => if parse(words[1..]) is some(command) { crash_during(ledger, command) }
