@@ -3,14 +3,14 @@ pub module
 
 import io
 import ledger/drills { Recovery }
-import ledger/show { Change, Correction, Refusal, is_allowed }
+import ledger/show { Change, Refusal, Show, is_allowed }
 import ledger/store { Ledger }
-import ./commands { Command }
+import ./commands { Command, Matching }
 import ./failures { DrillFailed, OutputLost, Refused }
-import ./import_files
+import ./import_files { corrections_in }
 import ./lines
 import ./reports
-import ./steps { asks_for, step_for }
+import ./steps { asks_for, asks_to_import, needed_corrections, step_for }
 
 // Runs one command, and returns the exit code.
 pub fn run(folder: Path, command: Command) -> u8 {
@@ -53,8 +53,7 @@ fn dispatch(folder: Path, command: Command) -> u8 {
     perform(edit ledger, command)
     ledger.finish()
   } else {
-    :print(text) =
-      step_for(store.read(folder), command, []) else panic("a query asked for a change")
+    :print(text) = step_for(store.read(folder), command) else panic("a query asked for a change")
     print(text)
   }
 
@@ -142,7 +141,7 @@ spec fn has_return_between_words(line: [u8]) -> Bool {
 }
 
 fn crash_during(ledger: Ledger, command: Command) {
-  :record(change) = step_for(ledger.show, command, corrections_for(command))
+  change = change_for(ledger.show, command)
     else fail Refused { message: "only a change can follow crash" }
 
   // The copy wasn't the show that allowed the change.
@@ -167,51 +166,57 @@ fn parse(words: [Str]) -> Command? {
 
 fn perform(edit ledger: Ledger, command: Command) {
   // What's logged is the change that was asked for, and it isn't confirmed until it's been logged.
-  claim before Ledger.record(_, change) {
-    last corrections_for returned corrections
-      and asks_for(command, corrections, old ledger.show, change)
-  }
-
-  claim before is_done_already(_, change) {
-    last corrections_for returned corrections
-      and asks_for(command, corrections, old ledger.show, change)
-  }
-
+  claim before Ledger.record(_, change) { is_asked_for(command, old ledger.show, change) }
+  claim before is_done_already(_, change) { is_asked_for(command, old ledger.show, change) }
   claim Ledger.record.calls.size <= 1
   claim before io.write_stdout(_) {
-    if command.writes() { Ledger.record returned _ or is_done_already returned true }
+    if command.writes() { is_saved() }
   }
 
-  claim if succeeds and command.writes() {
-    Ledger.record returned _ or is_done_already returned true
-  }
+  claim if succeeds and command.writes() { is_saved() }
 
-  // A change that the show allows always gets as far as the log, unless a copy overtakes an import.
-  claim command is :import(_, _) or corrections_for returned _
-  claim after corrections_for(_) returned corrections {
-    every change: Change {
-      if asks_for(command, corrections, old ledger.show, change)
-          and is_allowed(old ledger.show, change) {
-        Ledger.record called
-          or is_done_already returned true
-          or (change is :import(_) and Ledger.check_not_replaced failed _)
-      }
+  // A change that the show allows always gets as far as the log. An import has its own such claim.
+  claim if command is :import(_, _) { perform_import called }
+  claim every change: Change {
+    if asks_for(command, old ledger.show, change) and is_allowed(old ledger.show, change) {
+      Ledger.record called
     }
   }
 
-  corrections = corrections_for(command)
-  match step_for(ledger.show, command, corrections) {
+  match step_for(ledger.show, command) {
     :print(text) => print(text)
     :record(change) => {
-      // An import's file may have been slow to arrive.
-      if change is :import(_) { ledger.check_not_replaced() }
-      if not is_done_already(ledger, change) {
-        ledger.record(change) catch Refusal(_) { panic("a change was refused after its check") }
-      }
+      record(edit ledger, change)
+      print(reports.receipt(ledger.show, change))
+    }
+    :import(file, matching) => perform_import(edit ledger, file, matching)
+  }
+}
 
-      print(reports.receipt(ledger.show, change, offered: corrections.size))
+fn record(edit ledger: Ledger, change: Change) {
+  ledger.record(change) catch Refusal(_) { panic("a change was refused after its check") }
+}
+
+fn perform_import(edit ledger: Ledger, file: Str, matching: Matching) {
+  // One that the show allows always gets as far as the log, unless a copy overtakes it.
+  claim after corrections_in(_, _) returned corrections {
+    every change: Change {
+      if asks_to_import(corrections, matching.add, old ledger.show, change)
+          and is_allowed(old ledger.show, change) {
+        Ledger.record called or is_done_already returned true or Ledger.check_not_replaced failed _
+      }
     }
   }
+
+  corrections = corrections_in(file, matching.stand_in)
+  needed = needed_corrections(ledger.show, corrections, may_add: matching.add)
+  tally = reports.import_tally(changed: needed.size, offered: corrections.size)
+  change = Change.import(needed)
+
+  // The file may have been slow to arrive.
+  ledger.check_not_replaced()
+  if not is_done_already(ledger, change) { record(edit ledger, change) }
+  print(reports.receipt(ledger.show, change) + tally)
 }
 
 // An import that changes nothing stays out of the log, where it would lock out earlier releases.
@@ -222,10 +227,28 @@ fn is_done_already(ledger: Ledger, change: Change) -> Bool {
   change is :import(corrections) and corrections.is_empty() and ledger.is_durable()
 }
 
-fn corrections_for(command: Command) -> List<Correction> {
-  :import(file, matching) = command else return []
-  import_files.corrections_in(file, matching.stand_in)
+// Returns the change that `perform` would make, or none for a question.
+fn change_for(show: Show, command: Command) -> Change? {
+  match take step_for(show, command) {
+    :print(_) => none
+    :record(change) => change
+    :import(file, matching) => {
+      corrections = corrections_in(file, matching.stand_in)
+      :import(needed_corrections(show, corrections, may_add: matching.add))
+    }
+  }
 }
+
+spec fn is_asked_for(command: Command, show: Show, change: Change) -> Bool {
+  if command is :import(_, matching) {
+    last corrections_in returned corrections
+      and asks_to_import(corrections, matching.add, show, change)
+  } else {
+    asks_for(command, show, change)
+  }
+}
+
+spec fn is_saved() -> Bool { Ledger.record returned _ or is_done_already returned true }
 
 fn print(text: Str) {
   io.write_stdout(text) catch reason { fail OutputLost { reason } }

@@ -88,9 +88,8 @@ fn number_text(value: F64, style: Style) -> Text {
   if value.bits() == (-0.0).bits() { "-0" } else { "{value}" }
 }
 
-// Confirms the change that `show` has just taken. `offered` counts the corrections in an import's
-// file.
-pub fn receipt(show: Show, change: Change, offered: Size) -> Text {
+// Confirms the change that `show` has just taken.
+pub fn receipt(show: Show, change: Change) -> Text {
   match change {
     :add(_) => latest_line(show.shots[show.shots.size - 1], plain)
     :insert(_, at) | :set(at, _) | :adjust(at, _) | :revert(at, _) =>
@@ -99,11 +98,14 @@ pub fn receipt(show: Show, change: Change, offered: Size) -> Text {
       count = (ripple.last - ripple.first + 1).with_noun("shot", "shots")
       "ripple {show.ripples.size} touched {count}\n"
     }
-    :import(corrections) => {
-      lines = corrections.map(correction => latest_line(named(show, correction.name), plain))
-      "{lines.join("")}import changed {corrections.size} of {offered}\n"
-    }
+    :import(corrections) =>
+      corrections.map(correction => latest_line(named(show, correction.name), plain)).join("")
   }
+}
+
+// Follows an import's receipt. `offered` counts the corrections in its file.
+pub fn import_tally(changed: Size, offered: Size) -> Text {
+  "import changed {changed} of {offered}\n"
 }
 
 fn named(show: Show, name: Str) -> read Shot {

@@ -4,29 +4,35 @@ import ledger/digest
 import ledger/show {
   Change, Correction, Refusal, Ripple, Shot, Show, can_import, is_allowed, latest,
 }
-import ./commands { Channels, Command, Controls, NewName, Placement, Selection }
+import ./commands { Channels, Command, Controls, Matching, NewName, Placement, Selection }
 import ./exports
 import ./failures { Refused }
 import ./reports
 
-pub type Step = record(Change) | print(Text)
+pub type Step =
+  | record(Change)
+  | print(Text)
+  | import(file: Text, Matching)  // Its change isn't known until the file has been read.
 
-// `corrections` are those in an import's file. Other commands have none.
-pub fn step_for(show: Show, command: Command, corrections: [Correction]) -> Step {
+pub fn step_for(show: Show, command: Command) -> Step {
   // It's the change that was asked for, and one that the show allows is never refused.
   claim if succeeds and result is :record(change) {
-    asks_for(command, corrections, show, change) and is_allowed(show, change)
+    asks_for(command, show, change) and is_allowed(show, change)
   }
 
   claim every change: Change {
-    if asks_for(command, corrections, show, change) {
+    if asks_for(command, show, change) {
       succeeds == is_allowed(show, change)
         and if succeeds { result is :record(made) and identical(made, change) }
     }
   }
 
   // A question is answered without the lock, so it mustn't lead to a change.
-  claim if succeeds { (result is :record(_)) == command.writes() }
+  claim if succeeds { (result is :print(_)) == not command.writes() }
+
+  // An import is passed on as it was given, and nothing else becomes one.
+  claim if command is :import(file, matching) { succeeds and result == :import(file, matching) }
+  claim if succeeds and result is :import(_, _) { command is :import(_, _) }
 
   match command {
     :init(_) => fail Refused { message: "the show already exists" }
@@ -43,7 +49,7 @@ pub fn step_for(show: Show, command: Command, corrections: [Correction]) -> Step
       checked(show, :ripple(Ripple { first, last, delta: controls.over(no_change) }))
     }
     :revert(name, version) => checked(show, :revert(position(show, name), version))
-    :import(_, matching) => import_step(show, corrections, may_add: matching.add)
+    :import(file, matching) => :import(file, matching)
     :show(name, wanted, style) => {
       at = position(show, name)
       version = wanted else show.shots[at].versions.size
@@ -74,10 +80,27 @@ fn addition(show: Show, name: Text, placement: Placement) -> Change {
 }
 
 // The whole file is checked, but the log only needs the corrections that change something.
-fn import_step(show: Show, corrections: [Correction], may_add: Bool) -> Step {
+pub fn needed_corrections(
+  show: Show,
+  corrections: [Correction],
+  may_add: Bool,
+) -> List<Correction> {
+  // They make the change that was asked for, and one that the show allows is never refused.
+  claim if succeeds {
+    asks_to_import(corrections, may_add, show, :import(result))
+      and is_allowed(show, :import(result))
+  }
+
+  claim every change: Change {
+    if asks_to_import(corrections, may_add, show, change) {
+      succeeds == is_allowed(show, change)
+        and if succeeds { identical(Change.import(result), change) }
+    }
+  }
+
   for correction in corrections { check_name(show, correction.name, may_add) }
   if show.refusal(:import(corrections)) is some(reason) { fail refused(show, reason) }
-  :record(:import(corrections.filter(correction => not show.already_has(correction))))
+  corrections.filter(correction => not show.already_has(correction))
 }
 
 fn check_name(show: Show, name: Str, may_add: Bool) {
@@ -126,10 +149,9 @@ fn refused(show: Show, reason: Refusal) -> Refused {
 pub fn import_is_exact(show: Show, corrections: [Correction], may_add: Bool) -> ProofOnly<Bool> {
   claim result
 
-  step = import_step(show, corrections, may_add) catch _ { return proof_only(true) }
-  :record(change) = step else return proof_only(false)
+  needed = needed_corrections(show, corrections, may_add) catch _ { return proof_only(true) }
   var now = copy show
-  now.apply(change) catch _ { return proof_only(false) }
+  now.apply(:import(needed)) catch _ { return proof_only(false) }
   proof_only(
     (every correction in corrections {
       now.find(correction.name) is some(at) and identical(latest(now.shots[at]), correction.grade)
@@ -148,7 +170,7 @@ pub fn addition_is_exact(show: Show, name: NewName, placement: Placement) -> Pro
   claim result
 
   neighbor = placement.after else placement.before
-  step = step_for(show, :add(name, placement), []) catch _ {
+  step = step_for(show, :add(name, placement)) catch _ {
     return proof_only(
       show.find(name) is not none or (neighbor is some(other) and show.find(other) is none)
     )
@@ -168,12 +190,7 @@ pub fn addition_is_exact(show: Show, name: NewName, placement: Placement) -> Pro
 
 // The rest of this file says what commands mean. Only claims use it.
 
-pub spec fn asks_for(
-  command: Command,
-  corrections: [Correction],
-  show: Show,
-  change: Change,
-) -> Bool {
+pub spec fn asks_for(command: Command, show: Show, change: Change) -> Bool {
   match change {
     :add(name) => command is :add(given, Placement { after: none, before: none }) and name == given
     :insert(name, at) => command is :add(given, placement)
@@ -191,11 +208,20 @@ pub spec fn asks_for(
       and is_named(show, first, from)
       and is_named(show, last, to)
       and is_delta(delta, controls)
-    :import(needed) => command is :import(_, matching)
-      and can_import(corrections, show.bounds)
-      and (every correction in corrections { may_name(show, correction.name, matching.add) })
-      and identical(needed, corrections.filter(correction => not show.already_has(correction)))
+    :import(_) => false  // That's asked for by a file's corrections, as below.
   }
+}
+
+pub spec fn asks_to_import(
+  corrections: [Correction],
+  may_add: Bool,
+  show: Show,
+  change: Change,
+) -> Bool {
+  change is :import(needed)
+    and can_import(corrections, show.bounds)
+    and (every correction in corrections { may_name(show, correction.name, may_add) })
+    and identical(needed, corrections.filter(correction => not show.already_has(correction)))
 }
 
 spec fn may_name(show: Show, name: Str, may_add: Bool) -> Bool {
