@@ -5,8 +5,7 @@ import cli
 import system
 import grade/bounds { Bounds, Range }
 import grade/cdl { Cdl, Rgb }
-import server/account
-import ./xml_reader
+import ./names { NewName }
 
 pub type Command =
   | init(Declaration)  // start a show, and declare its bounds
@@ -73,19 +72,6 @@ fn stops_reading(words: [Str]) -> Bool {
   }
 
   false
-}
-
-// A name has to read back as one word of a session's line, and not as an option. It also has to fit
-// in an export.
-pub type NewName = Text
-  where is_one_word(it) and xml_reader.can_hold(it),
-    "has to be one printable word, with no dash at its start"
-
-fn is_one_word(name: Str) -> Bool {
-  not name.is_empty()
-    and not name.starts_with("-")
-    and not name.chars.any(c => c.is_space() or c.is_unsafe_to_print())
-    and account.is_visible_name(name)
 }
 
 pub data Placement {

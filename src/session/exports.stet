@@ -1,8 +1,8 @@
 // Writes shots' current grades as an ASC CDL file.
 import grade/cdl { Cdl, Rgb }
 import ledger/show { Shot, Version, latest }
-import ./commands { NewName }
-import ./xml_reader
+import ./names { NewName }
+import ./xml_chars
 
 // What a shot has that the format can't hold.
 pub table Obstacle | description: Str {
@@ -40,7 +40,7 @@ fn obstacle(shot: Shot) -> Obstacle? {
   if slope.red < 0 or slope.green < 0 or slope.blue < 0 { return :slope }
   if power.red <= 0 or power.green <= 0 or power.blue <= 0 { return :power }
   if saturation < 0 { return :saturation }
-  if not xml_reader.can_hold(shot.name) { return :forbidden_name }
+  if not xml_chars.can_hold(shot.name) { return :forbidden_name }
   none
 }
 
@@ -86,5 +86,5 @@ spec fn fits(shot: Shot) -> Bool {
   values = latest(shot).values()
   not (any i in [0, 1, 2, 9] { values[i] < 0 })
     and not (any i in [6, 7, 8] { values[i] <= 0 })
-    and xml_reader.can_hold(shot.name)
+    and xml_chars.can_hold(shot.name)
 }

@@ -4,9 +4,10 @@ import ledger/digest
 import ledger/show {
   Change, Correction, Refusal, Ripple, Shot, Show, can_import, is_allowed, latest,
 }
-import ./commands { Channels, Command, Controls, Matching, NewName, Placement, Selection }
+import ./commands { Channels, Command, Controls, Matching, Placement, Selection }
 import ./exports
 import ./failures { Refused }
+import ./names { NewName }
 import ./reports
 
 pub type Step =
@@ -107,9 +108,7 @@ fn check_name(show: Show, name: Str, may_add: Bool) {
   if not may_add {
     _ = position(show, name)
   } else if show.find(name) is none and NewName.of(name) is none {
-    fail Refused {
-      message: "{name} can't be added: a name is one printable word, with no dash at its start",
-    }
+    fail Refused { message: "{name} can't be added: a name is {names.rule}" }
   }
 }
 

@@ -1,6 +1,7 @@
 // Reads XML 1.0 a piece at a time, and fails with a scan.ParseError unless it's well-formed and has
 // no DOCTYPE. It passes over comments and processing instructions, and knows nothing of namespaces.
 import scan
+import ./xml_chars
 
 // An element's text may come in several pieces, and an empty tag both opens and closes.
 pub type Event = open | close | text
@@ -39,7 +40,7 @@ pub fn Reader.next(edit self) -> Event? {
   while not @scanner.is_at_end() {
     @start = @scanner.offset()
     event = @read_piece()
-    if not can_hold(@scanner.text_since(@start)) {
+    if not xml_chars.can_hold(@scanner.text_since(@start)) {
       fail @scanner.error_at(@start, "a character that XML doesn't allow")
     }
 
@@ -48,13 +49,6 @@ pub fn Reader.next(edit self) -> Event? {
 
   if not @has_root or @depth() > 0 { fail @malformed() }
   none
-}
-
-// Returns true if XML allows all of these characters.
-pub fn can_hold(text: Str) -> Bool { text.chars.all(is_allowed) }
-
-fn is_allowed(c: Char) -> Bool {
-  c is '\t' | '\n' | '\r' | ' '..='\u{fffd}' | '\u{10000}'..='\u{10ffff}'
 }
 
 // Returns none for a piece that's passed over.
@@ -217,7 +211,7 @@ fn character_for(name: Str) -> Char? {
       }
 
       c = try Char.of(try u32.of(try code))
-      if is_allowed(c) { c } else { none }
+      if xml_chars.is_allowed(c) { c } else { none }
     }
   }
 }
