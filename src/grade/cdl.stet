@@ -40,9 +40,11 @@ pub proof fn values_tell_grades_apart(a: Cdl, b: Cdl) {
   claim identical(a.values(), b.values()) == identical(a, b)
 }
 
-// Returns the values' exact bit patterns. Compare grades by these, since `==` takes -0 for 0.
+// Returns the values' exact bit patterns. Only tests use this, as a check that doesn't rely on
+// `has_same_bits`.
 pub fn Cdl.bits(self) -> List<u64> { @values().map(value => value.bits()) }
 
+// Compare grades by this, since `==` takes -0 for 0.
 pub fn Cdl.has_same_bits(self, other: Cdl) -> Bool {
   claim if result { identical(self, other) }
   claim if identical(self, other) and every i in 0..10 { @values()[i].is_finite() } { result }

@@ -2,6 +2,7 @@
 import grade/cdl { Cdl, Rgb }
 import ledger/show { Shot, Version, latest }
 import ./names { NewName }
+import ./numbers
 import ./xml_chars
 
 // What a shot has that the format can't hold.
@@ -55,7 +56,7 @@ fn correction(shot: Shot) -> Text {
           <Power>{color_text(grade.power)}</Power>
         </SOPNode>
         <SatNode>
-          <Saturation>{number_text(grade.saturation)}</Saturation>
+          <Saturation>{numbers.without_exponent(grade.saturation)}</Saturation>
         </SatNode>
       </ColorCorrection>
 
@@ -67,12 +68,7 @@ fn escaped(name: Str) -> Text {
 }
 
 fn color_text(color: Rgb) -> Text {
-  [color.red, color.green, color.blue].map(number_text).join(" ")
-}
-
-fn number_text(value: F64) -> Text {
-  // `without_exponent` drops the sign of a zero.
-  if value.bits() == (-0.0).bits() { "-0" } else { value.without_exponent() }
+  [color.red, color.green, color.blue].map(numbers.without_exponent).join(" ")
 }
 
 // Shots can't be renamed or removed, so a new one's name must never stand in an export's way.

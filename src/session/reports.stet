@@ -1,10 +1,10 @@
-// The text that's printed about a show. A number is printed with the fewest digits that read back
-// as its exact bits.
+// The text that's printed about a show.
 import unicode
 import grade/cdl { Cdl, Rgb }
 import ledger/drills { Recovery }
 import ledger/show { Change, Origin, Refusal, Shot, Show, Touch }
 import ./commands { Style }
+import ./numbers
 
 const plain = Style { bits: false }
 
@@ -82,10 +82,7 @@ fn color_text(color: Rgb, style: Style) -> Text {
 }
 
 fn number_text(value: F64, style: Style) -> Text {
-  if style.bits { return value.bits().hex(16) }
-
-  // Interpolation drops the sign of a zero.
-  if value.bits() == (-0.0).bits() { "-0" } else { "{value}" }
+  if style.bits { value.bits().hex(16) } else { numbers.shortest(value) }
 }
 
 // Confirms the change that `show` has just taken.
