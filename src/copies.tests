@@ -3,22 +3,9 @@ import file_details
 import io
 import sim
 import server/scenarios {
-  HostProcess, becomes_true, main_host, read_file_bytes, run_command, start_command, write_file,
+  HostProcess, main_host, read_file_bytes, run_command, start_command, write_file,
 }
-import ./helpers { files_in, output, reel_of, tear_log, with_show, with_twins }
-
-// Starts a session on "film", and waits for it to answer its first line.
-fn start_session(line: Str) -> HostProcess {
-  session = start_command("film session")
-  send(session, line)
-  session
-}
-
-fn send(session: HostProcess, line: Str) {
-  printed = session.stdout().size
-  session.type_text("{line}\n")
-  expect becomes_true(1s, () => session.stdout().size > printed)
-}
+import ./helpers { files_in, output, reel_of, send, start_session, tear_log, with_show, with_twins }
 
 // Ends the session's input with these lines, none of which may be run.
 fn expect_stop(session: HostProcess, lines: Str) {

@@ -1,7 +1,7 @@
 // Exporting grades as ASC CDL.
 import ledger/store
-import server/scenarios { becomes_true, main_host, run_command, start_command, write_file }
-import ./helpers { expect_refusal, output, reel_of, with_show }
+import server/scenarios { main_host, run_command, write_file }
+import ./helpers { expect_refusal, output, reel_of, run_session, start_session, with_show }
 import ./main
 
 fn exported_ids(operands: Str) -> List<Text> {
@@ -19,7 +19,7 @@ test "an export has each shot's current grade, with no exponent" with scenarios 
 
       """
 
-    _ = run_command("film session", input: """
+    _ = run_session("""
       add R&D
       add <"it's">&amp;
       set R&D --slope 1.1,1e21,0.9 --offset 1e-7,-0,-0.02 --power 1,2,1.25 --saturation 0.8
@@ -98,9 +98,8 @@ test "an export names the first shot that ASC CDL can't hold, and prints nothing
 test "an export is a question, in a session or beside one" with scenarios {
   with_show(() => {
     expected = output("export")
-    session = start_command("film session")
-    session.type_text("export\n")
-    expect becomes_true(1s, () => session.stdout() == expected)
+    session = start_session("export")
+    expect session.stdout() == expected
     expect output("export") == expected
 
     session.type_text("export c a\ncrash export\n")
@@ -119,7 +118,7 @@ test "a name that XML forbids can't be added, in any way" with scenarios {
 
     write_file("in.ccc", reel_of([("a", "2")]))
     input = "add {name} --after a\nimport in.ccc --add --as {name}\nexport\n"
-    result = run_command("film session", input)
+    result = run_session(input)
     expect result.exit_code == 1 and result.stdout == before
     expect result.stderr.lines().count(line => line.contains("one printable word")) == 2
   })
@@ -192,7 +191,7 @@ test "an export gives another show the same bits, and its own show nothing" (
       script.add(" --power {power} --saturation {color(bits[9..])}\n")
     }
 
-    expect run_command("film session", input: script).exit_code == 0
+    expect run_session(script).exit_code == 0
     write_file("out.ccc", output("export"))
     expect output("import out.ccc") == "import changed 0 of {shots.size}\n"
     expect run_command("twin import out.ccc --add").exit_code == 0

@@ -1,5 +1,8 @@
 // What the tests of the whole program share.
-import server/scenarios { CommandResult, main_host, read_file_bytes, run_command, write_file }
+import server/scenarios {
+  CommandResult, HostProcess, becomes_true, main_host, read_file_bytes, run_command, start_command,
+  write_file,
+}
 import ./main
 
 // Runs a command on the show in the folder "film", and returns what it printed.
@@ -12,6 +15,23 @@ pub fn output(command: Str) -> Text {
 pub fn expect_refusal(command: Str, message: Str) {
   expect run_command("film {command}")
     == CommandResult { exit_code: 1, stderr: "grades: {message}\n" }
+}
+
+// Runs a session on "film" to the end of its input.
+pub fn run_session(input: [u8]) -> CommandResult { run_command("film session", input) }
+
+// Starts a session on "film", and waits for it to answer its first line.
+pub fn start_session(line: Str) -> HostProcess {
+  session = start_command("film session")
+  send(session, line)
+  session
+}
+
+// Types a line, and waits for its answer.
+pub fn send(session: HostProcess, line: Str) {
+  printed = session.stdout().size
+  session.type_text("{line}\n")
+  expect becomes_true(1s, () => session.stdout().size > printed)
 }
 
 // Runs a test on a show that has the shots a, b and c.
@@ -31,11 +51,25 @@ pub fn with_twins(scene: fn()) {
   })
 }
 
+// The questions whose answers cover all of a show.
+pub const whole_show: List<Text> = ["film list", "film digest"]
+
+// These differ after a recovery, so tests of one compare `whole_show` instead. A run that's
+// interrupted leaves the earlier extent, and losses.tests checks it for one that finishes.
+pub const recovered_files: List<Text> = [
+  "film/grades.0", "film/grades.1", "film/grades.torn", "film/extent.grades",
+]
+
+// Returns one of the files in "film".
+pub fn contents(name: Str) -> List<u8> {
+  read_file_bytes("film/{name}") else panic("the show has no such file")
+}
+
 // Returns the name and contents of every file in a folder.
 pub fn files_in(folder: Str) -> Map<Text, List<u8>> {
   var files = Map<Text, List<u8>>()
-  for path, contents in main_host().edit_disk(disk => copy disk.files) {
-    if path.strip_prefix("{folder}/") is some(name) { files[name] = contents }
+  for path, bytes in main_host().edit_disk(disk => copy disk.files) {
+    if path.strip_prefix("{folder}/") is some(name) { files[name] = bytes }
   }
 
   files
@@ -46,7 +80,7 @@ pub fn script_of(lines: [Text]) -> Text { lines.map(line => "{line}\n").join("")
 
 // Tears the mark that follows the last record, so that the next writer moves the log to grades.1.
 pub fn tear_log() {
-  var log = read_file_bytes("film/grades.0") else panic("the show has no log")
+  var log = contents("grades.0")
   end = log.find_last('\n') else panic("the log has no record")
   log[end] = 0
   write_file("film/grades.0", log)

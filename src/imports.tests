@@ -1,9 +1,12 @@
 // Importing grades from ASC CDL files. src/session/imports.tests has the details of the format.
 import server/scenarios {
-  CommandResult, check_all_or_nothing, check_concurrent, main_host, power_loss, read_file_bytes,
-  remove_file, run_command, write_file,
+  CommandResult, check_all_or_nothing, check_concurrent, main_host, power_loss, remove_file,
+  run_command, write_file,
 }
-import ./helpers { expect_refusal, output, reel_of, tear_log, with_show }
+import ./helpers {
+  expect_refusal, files_in, output, recovered_files, reel_of, run_session, tear_log, whole_show,
+  with_show,
+}
 import ./main
 
 const reel1 = """
@@ -40,25 +43,24 @@ const clip = """
 
   """
 
-fn session(input: Str) -> CommandResult { run_command("film session", input) }
-
 test "a reel is rehearsed, imported, exported and imported again" with scenarios {
   scenarios.run(main.main, autostart: false, () => {
     write_file("reel1.ccc", reel1)
     _ = output("init")
-    _ = session("add sh010\nadd sh020\nset sh020 --slope 2\n")
+    _ = run_session("add sh010\nadd sh020\nset sh020 --slope 2\n")
     before = "23de157b032704c2c746fb685bfaf2a12a5d4f1a9a586129d9526169af9ca720"
     after = "a22a847b3ae2f0c02099f5a699ce44e0fdc96afa1dc71a1a762076881289b9eb"
-    expect session("import reel1.ccc\ncrash import reel1.ccc --add\ndigest\n") == CommandResult {
-      exit_code: 1,
-      stdout: """
-        crash halfway through the write: replayed to the current grades, bit for bit ({before})
-        crash after the write: replayed to the changed grades, bit for bit ({after})
-        {before}
+    expect run_session("import reel1.ccc\ncrash import reel1.ccc --add\ndigest\n")
+      == CommandResult {
+        exit_code: 1,
+        stdout: """
+          crash halfway through the write: replayed to the current grades, bit for bit ({before})
+          crash after the write: replayed to the changed grades, bit for bit ({after})
+          {before}
 
-        """,
-      stderr: "grades: line 1: there's no shot named R&D\n",
-    }
+          """,
+        stderr: "grades: line 1: there's no shot named R&D\n",
+      }
 
     expect output("import reel1.ccc --add") == """
       R&D v2 slope 1.1,1,0.9 offset 1e-7,-0,-0.02 power 1,1,1.25 saturation 1
@@ -73,23 +75,20 @@ test "a reel is rehearsed, imported, exported and imported again" with scenarios
     write_file("back.ccc", output("export"))
     write_file("clips/A001C003.cdl", clip)
     import_clip = "import clips/A001C003.cdl --as sh030\n"
-    expect session("import back.ccc\n{import_clip}{import_clip}history sh030\n") == CommandResult {
-      exit_code: 0,
-      stdout: """
-        import changed 0 of 4
-        sh030 v2 slope 0.5,0.5,0.5 offset 0,0,0 power 2,2,2 saturation 0
-        import changed 1 of 1
-        import changed 0 of 1
-        v1 slope 1,1,1 offset 0,0,0 power 1,1,1 saturation 1 (added)
-        v2 slope 0.5,0.5,0.5 offset 0,0,0 power 2,2,2 saturation 0 (imported)
+    expect run_session("import back.ccc\n{import_clip}{import_clip}history sh030\n")
+      == CommandResult {
+        exit_code: 0,
+        stdout: """
+          import changed 0 of 4
+          sh030 v2 slope 0.5,0.5,0.5 offset 0,0,0 power 2,2,2 saturation 0
+          import changed 1 of 1
+          import changed 0 of 1
+          v1 slope 1,1,1 offset 0,0,0 power 1,1,1 saturation 1 (added)
+          v2 slope 0.5,0.5,0.5 offset 0,0,0 power 2,2,2 saturation 0 (imported)
 
-        """,
-    }
+          """,
+      }
   })
-}
-
-fn show_files() -> List<List<u8>?> {
-  ["grades.0", "grades.1", "extent.grades"].map(name => read_file_bytes("film/{name}"))
 }
 
 test "a refused import says why, and leaves the show's files alone" with scenarios {
@@ -115,14 +114,14 @@ test "a refused import says why, and leaves the show's files alone" with scenari
 
   with_show(() => {
     write_file("in.ccc", file)
-    before = show_files()
+    before = files_in("film")
     expect_refusal("import in.ccc {options}", message)
     for start in ["", "crash "] {
       expect run_command("film session --strict", input: "{start}import in.ccc {options}\nadd e\n")
         == CommandResult { exit_code: 1, stderr: "grades: line 1: {message}\n" }
     }
 
-    expect show_files() == before
+    expect files_in("film") == before
   })
 }
 
@@ -153,7 +152,7 @@ test "a grade inside a description is refused, and text that looks like one isn'
         <SatNode><Saturation>0.5</Saturation></SatNode></ColorCorrection>
         """,
     )
-    expect session("import hidden.ccc\nimport notes.cc\nshow a\n") == CommandResult {
+    expect run_session("import hidden.ccc\nimport notes.cc\nshow a\n") == CommandResult {
       exit_code: 1,
       stdout: """
         b v2 slope 1,1,1 offset 0,0,0 power 1,1,1 saturation 0.5
@@ -168,7 +167,7 @@ test "a grade inside a description is refused, and text that looks like one isn'
 test "a file that can't be read is refused, and a session carries on" with scenarios {
   with_show(() => {
     expect_refusal("import absent.cc", "absent.cc: no such file or folder")
-    result = session("import film\nimport absent.cc\nadd d\n")
+    result = run_session("import film\nimport absent.cc\nadd d\n")
     expect result.exit_code == 1 and result.stdout.starts_with("d v1 ")
     expect result.stderr.lines().size == 2
     expect run_command("film import").exit_code == 2
@@ -198,14 +197,14 @@ test "an import that changes nothing writes nothing" with scenarios {
   with_show(() => {
     write_file("none.ccc", reel_of([]))
     write_file("same.ccc", output("export"))
-    (before, digest) = (show_files(), output("digest").trim())
+    (before, digest) = (files_in("film"), output("digest").trim())
     expect output("import none.ccc") == "import changed 0 of 0\n"
     expect output("import same.ccc --add") == "import changed 0 of 3\n"
-    expect session("crash import same.ccc\n").stdout.lines() == [
+    expect run_session("crash import same.ccc\n").stdout.lines() == [
       "crash halfway through the write: replayed to the current grades, bit for bit ({digest})",
       "crash after the write: replayed to the current grades, bit for bit ({digest})",
     ]
-    expect show_files() == before
+    expect files_in("film") == before
   })
 }
 
@@ -218,13 +217,13 @@ fn with_long_reel(scene: fn()) {
   })
 }
 
-const whole_show: List<Text> = ["film list", "film digest"]
-
 test "whatever fails, an import is there whole or not at all" with scenarios {
-  // These differ after a recovery, so it compares what the show holds instead.
-  files = ["grades.0", "grades.1", "grades.torn", "extent.grades"].map(name => "film/{name}")
   with_long_reel(
-    () => check_all_or_nothing("film import in.ccc --add", reads: whole_show, ignored_files: files)
+    () => check_all_or_nothing(
+      "film import in.ccc --add",
+      reads: whole_show,
+      ignored_files: recovered_files,
+    )
   )
 }
 

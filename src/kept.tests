@@ -1,7 +1,7 @@
 // Opens logs that earlier releases wrote. If one of these tests fails, then shows that people
 // already have would change (test/kept/README.md).
-import server/scenarios { power_loss, read_file_bytes, run_command, write_file }
-import ./helpers { expect_refusal, output }
+import server/scenarios { power_loss, run_command, write_file }
+import ./helpers { contents, expect_refusal, output, run_session }
 import ./main
 
 const closed_files = embed "../test/kept/closed/"
@@ -30,7 +30,7 @@ fn with_kept(kept: Kept, scene: fn()) {
       :inserted => inserted_files
     }
 
-    for (name, contents) in files { write_file("film/{name}", contents) }
+    for (name, bytes) in files { write_file("film/{name}", bytes) }
     scene()
   })
 }
@@ -59,7 +59,7 @@ test "a kept show has the same digest for a reader and for a session" with scena
   kept = each(Kept.all)
   with_kept(kept, () => {
     expect output("digest") == kept.digest
-    expect run_command("film session", input: "digest\n").stdout == kept.digest
+    expect run_session("digest\n").stdout == kept.digest
     power_loss()
     expect output("digest") == kept.digest
   })
@@ -90,7 +90,7 @@ test "a kept show opens with its extent, and not once its last change is lost" w
   with_kept(:closed, () => {
     write_file("film/extent.grades", `{"records":14,"checksum":2815569353}`)
     expect output("digest") == Kept.closed.digest
-    write_file("film/grades.0", closed_log()[..record_ends[12]])
+    write_file("film/grades.0", contents("grades.0")[..record_ends[12]])
     expect run_command("film digest").stderr.contains("incomplete")
   })
 }
@@ -98,7 +98,7 @@ test "a kept show opens with its extent, and not once its last change is lost" w
 test "the commands that made a kept show still give its bits" with scenarios {
   scenarios.run(main.main, autostart: false, () => {
     _ = output("init --power 0.25,3 --saturation 0.5,2")
-    expect run_command("film session", input: changes).exit_code == 0
+    expect run_session(changes).exit_code == 0
     expect output("digest") == Kept.closed.digest
   })
 }
@@ -113,7 +113,7 @@ test "a show from before imports takes one, and gets the kept bits" with scenari
 
 test "a show from before late shots takes some, and gets the kept bits" with scenarios {
   with_kept(:closed, () => {
-    expect run_command("film session", input: late_shots).exit_code == 0
+    expect run_session(late_shots).exit_code == 0
     expect output("digest") == Kept.inserted.digest
   })
 }
@@ -132,14 +132,10 @@ fn digests_so_far() -> List<Text> {
   printed.lines().filter(line => not line.contains(" ")).map(line => "{line}\n")
 }
 
-fn closed_log() -> List<u8> {
-  read_file_bytes("film/grades.0") else panic("the show has no log")
-}
-
 test "with no extent, a log that's cut anywhere has exactly the changes that are whole"
     with scenarios {
   with_kept(:closed, () => {
-    (log, digests) = (closed_log(), digests_so_far())
+    (log, digests) = (contents("grades.0"), digests_so_far())
     for size in record_ends[0]..1300 {
       write_file("film/grades.0", log[..size])
       expect output("digest") == digests[record_ends.count(end => end <= size) - 1]
@@ -150,7 +146,7 @@ test "with no extent, a log that's cut anywhere has exactly the changes that are
 test "a flipped bit in any byte of a record is reported, and never gives other grades"
     with scenarios {
   with_kept(:closed, () => {
-    log = closed_log()
+    log = contents("grades.0")
     for at in 0..record_ends[record_ends.size - 1] {
       var damaged = copy log
       damaged[at] ^= 1 << u8(at % 8)

@@ -1,9 +1,7 @@
 // Adding a shot at its place in the cut, with --after or --before.
 import server/scenarios { CommandResult, power_loss, read_file_bytes, run_command, write_file }
-import ./helpers { expect_refusal, output, reel_of, script_of, with_show, with_twins }
+import ./helpers { expect_refusal, output, reel_of, run_session, script_of, with_show, with_twins }
 import ./main
-
-fn session(input: Str) -> CommandResult { run_command("film session", input) }
 
 fn neutral_lines(names: Str) -> Text {
   names.words()
@@ -18,7 +16,7 @@ test "late shots are listed, rehearsed, rippled and exported at their places" wi
     receipts =
       neutral_lines("sh010 sh020 sh030") + graded + neutral_lines("sh015 sh012 sh040 sh050")
     listing = neutral_lines("sh010 sh012 sh015") + graded + neutral_lines("sh030 sh040 sh050")
-    expect session("""
+    expect run_session("""
       add sh010
       add sh020
       add sh030
@@ -38,7 +36,7 @@ test "late shots are listed, rehearsed, rippled and exported at their places" wi
       stderr: "grades: give --after or --before, but not both (see --help)\n",
     }
 
-    expect session("""
+    expect run_session("""
       add sh025 --after sh999
       add sh025 --before sh025
       add sh030 --after sh010
@@ -61,7 +59,7 @@ test "late shots are listed, rehearsed, rippled and exported at their places" wi
     write_file("late.ccc", reel_of([("sh001", "1"), ("sh015", "0.5")]))
     before = "9fe31bd4dc9f01516c04051ba2cee40f7c830973ef9616213977814f5d94c7ee"
     after = "107e2ba2ceb2f1a7ca30e1daf223a6a0db4ed9c98a45683184a08182a1d033b2"
-    expect session("""
+    expect run_session("""
       crash add sh025 --before sh030
       import late.ccc --add
       add sh060 --before sh001
@@ -82,7 +80,7 @@ test "late shots are listed, rehearsed, rippled and exported at their places" wi
           """,
       }
 
-    expect session("""
+    expect run_session("""
       ripple sh010 sh020 --slope 0.25
       ripple sh015 sh012 --slope 0.25
       touched 1
@@ -184,7 +182,7 @@ test "a show has the same digest and export, whichever way its shots were added"
 
     // One show takes the first of these before its late shots arrive.
     (early, late): (Text, Text) = ("set b --slope 2\n", "ripple a c --offset 0.1\n")
-    expect session(early + script_of(lines) + late).exit_code == 0
+    expect run_session(early + script_of(lines) + late).exit_code == 0
     power_loss()
 
     _ = run_command("twin init")

@@ -1,6 +1,6 @@
 // A session reads a line as the command line reads the same words.
 import server/scenarios { CommandResult, run_command }
-import ./helpers { output, with_show, with_twins }
+import ./helpers { output, run_session, with_show, with_twins }
 
 // Gives the words to one show as a command line, and to its twin as a session's line. Checks that
 // they did the same, and returns what each printed to standard error.
@@ -56,8 +56,7 @@ test "any option can be repeated in a session only if it can on the command line
         words = "{command} {given} {given}"
         message = "{option} was given twice"
         expect run_command("film {words}").stderr.contains(message) == not is_flag
-        expect run_command("film session", input: "{words}\n").stderr.contains(message)
-          == not is_flag
+        expect run_session("{words}\n").stderr.contains(message) == not is_flag
         if not is_flag { refused += 1 }
       }
     }
@@ -68,7 +67,7 @@ test "any option can be repeated in a session only if it can on the command line
 
 test "any spacing separates words, and only a line that starts with # is a comment" with scenarios {
   with_show(() => {
-    result = run_command("film session", input: " \t\n\t# add x\nadd\t #d \nset  #d\t--slope 2\n")
+    result = run_session(" \t\n\t# add x\nadd\t #d \nset  #d\t--slope 2\n")
     expect result.exit_code == 0 and result.stdout.lines().size == 2
     expect output("show '#d'").starts_with("#d v2 slope 2,2,2 ")
   })
@@ -76,7 +75,7 @@ test "any spacing separates words, and only a line that starts with # is a comme
 
 test "a change that follows crash is read in the same way" with scenarios {
   with_show(() => {
-    expect run_command("film session", input: "crash adjust a --slope 0.1 --slope 0.2\n")
+    expect run_session("crash adjust a --slope 0.1 --slope 0.2\n")
       == CommandResult { exit_code: 1, stderr: "grades: line 1: --slope was given twice\n" }
   })
 }

@@ -1,9 +1,9 @@
 // A show that has lost a change from a finished run is refused, and one that only crashed opens.
 import server/scenarios {
-  CommandResult, check_concurrent, becomes_true, main_host, power_loss, read_file_bytes,
-  remove_file, run_command, start_command, write_file,
+  CommandResult, becomes_true, check_concurrent, main_host, power_loss, read_file_bytes,
+  remove_file, run_command, write_file,
 }
-import ./helpers { files_in, output, tear_log, with_show }
+import ./helpers { contents, files_in, output, run_session, start_session, tear_log, with_show }
 import ./main
 
 const every_command: List<Text> = [
@@ -33,10 +33,6 @@ fn expect_incomplete() {
   }
 }
 
-fn contents(name: Str) -> List<u8> {
-  read_file_bytes("film/{name}") else panic("the show has no such file")
-}
-
 fn zeroed(file: [u8], from: Int) -> List<u8> {
   concat([file[..from], List.filled(file.size - from, u8(0))])
 }
@@ -44,7 +40,7 @@ fn zeroed(file: [u8], from: Int) -> List<u8> {
 test "a half-finished copy doesn't give old grades" with scenarios {
   is_zeroed = each(false, true)
   with_show(() => {
-    expect run_command("film session", "adjust a --slope 0.01\n".repeat(100)).exit_code == 0
+    expect run_session("adjust a --slope 0.01\n".repeat(100)).exit_code == 0
     (log, spare) = (contents("grades.0"), contents("grades.1"))
     write_file("film/grades.0", if is_zeroed { zeroed(log, 8192) } else { copy log[..8192] })
     expect_incomplete()
@@ -71,14 +67,12 @@ fn Run.perform(self) {
   change = "ripple a c --slope 0.1"
   match self {
     :command => { _ = output(change) }
-    :session => expect run_command("film session", "{change}\n{change}\nlist\n").exit_code == 0
-    :refused_line => expect run_command("film session", "add a\n{change}\nadd a\n").exit_code == 1
+    :session => expect run_session("{change}\n{change}\nlist\n").exit_code == 0
+    :refused_line => expect run_session("add a\n{change}\nadd a\n").exit_code == 1
     :strict_stop => expect run_command("film session --strict", "{change}\nadd a\n").exit_code == 1
-    :unended_line => expect run_command("film session", "{change}\n{change}").exit_code == 1
+    :unended_line => expect run_session("{change}\n{change}").exit_code == 1
     :killed | :power_cut => {
-      session = start_command("film session")
-      session.type_text("{change}\n")
-      expect becomes_true(1s, () => session.stdout() != "")
+      session = start_session(change)
       if self is :killed { session.signal(:kill) } else { power_loss() }
       expect becomes_true(1s, () => session.exit_code() is not none)
     }
@@ -316,7 +310,7 @@ test "deleting the extent accepts a loss, until the next change" with scenarios 
     before.restore()
     remove_file("film/extent.grades")
     expect output("show a").starts_with("a v1 ")
-    expect run_command("film session", input: "list\nadd a\ncrash add d\n").exit_code == 1
+    expect run_session("list\nadd a\ncrash add d\n").exit_code == 1
     expect read_file_bytes("film/extent.grades") is none
 
     expect output("set a --slope 3").starts_with("a v2 slope 3,")
@@ -327,9 +321,7 @@ test "deleting the extent accepts a loss, until the next change" with scenarios 
 
 test "a run that can't save the extent says so, and its changes stand" with scenarios {
   with_show(() => {
-    session = start_command("film session")
-    session.type_text("add d\n")
-    expect becomes_true(1s, () => session.stdout() != "")
+    session = start_session("add d")
     main_host().edit_disk(disk => { disk.failing_syncs = 1 })
     session.close_input()
     expect session.wait_for_exit(1m) == 3

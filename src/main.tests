@@ -1,9 +1,12 @@
 // These tests run the real main on a simulated machine.
 import server/scenarios {
-  CommandResult, becomes_true, check_all_or_nothing, check_concurrent, main_host, power_loss,
-  read_file_bytes, remove_file, write_file, run_command, set_disk_fault, start_command,
+  CommandResult, check_all_or_nothing, check_concurrent, main_host, power_loss, read_file_bytes,
+  remove_file, run_command, set_disk_fault, start_command, write_file,
 }
-import ./helpers { expect_refusal, output, script_of, tear_log, with_show }
+import ./helpers {
+  contents, expect_refusal, output, recovered_files, run_session, script_of, start_session,
+  tear_log, whole_show, with_show,
+}
 
 test "a shot is set, adjusted, rippled and reverted" with scenarios {
   with_show(() => {
@@ -221,7 +224,7 @@ test "a name with an invisible character is refused" with scenarios {
 
   with_show(() => {
     expect run_command("film add {name}").exit_code == 2
-    expect run_command("film session", input: "add {name}\n").exit_code == 1
+    expect run_session("add {name}\n").exit_code == 1
     expect output("list").lines().size == 3
   })
 }
@@ -250,14 +253,6 @@ table Sample | command: Str {
   show       | "film show a"
 }
 
-// These differ after a recovery, so the tests compare what the show holds instead. A run that's
-// interrupted leaves the earlier extent, and losses.tests checks it for one that finishes.
-const show_files: List<Text> = [
-  "film/grades.0", "film/grades.1", "film/grades.torn", "film/extent.grades",
-]
-
-const whole_show: List<Text> = ["film list", "film digest"]
-
 test "two commands at once act as if one ran after the other" with scenarios {
   (first, second) = (each(Sample.all), each(Sample.adjust, Sample.insert, Sample.show))
   with_show(() => check_concurrent(first.command, second.command, reads: whole_show, busy: [
@@ -277,7 +272,7 @@ test "a question isn't turned away by a change, even one that repairs the log" w
 test "whatever fails, a change is made completely or not at all" with scenarios {
   sample = each(Sample.add, Sample.insert, Sample.set, Sample.adjust, Sample.ripple, Sample.revert)
   with_show(
-    () => check_all_or_nothing(sample.command, reads: whole_show, ignored_files: show_files)
+    () => check_all_or_nothing(sample.command, reads: whole_show, ignored_files: recovered_files)
   )
 }
 
@@ -285,7 +280,7 @@ test "whatever fails, a show is started or can be started again" with scenarios 
   scenarios.run(
     main,
     autostart: false,
-    () => check_all_or_nothing("film init", reads: whole_show, ignored_files: show_files),
+    () => check_all_or_nothing("film init", reads: whole_show, ignored_files: recovered_files),
   )
 }
 
@@ -293,7 +288,7 @@ test "a session reports a bad line, and carries on" with scenarios {
   with_show(() => {
     lines =
       "# reel 1\n\nadjust z --slope 1\n  adjust a --slope 1\r\nadjust a\nsession\ninit\nshow a 1\n"
-    result = run_command("film session", input: concat([lines, [0xff], "\n"]))
+    result = run_session(concat([lines, [0xff], "\n"]))
     expect result.exit_code == 1
     expect result.stdout.lines() == [
       "a v2 slope 2,2,2 offset 0,0,0 power 1,1,1 saturation 1",
@@ -306,16 +301,15 @@ test "a session reports a bad line, and carries on" with scenarios {
       "grades: line 7: the show already exists",
       "grades: line 9: the line isn't UTF-8",
     ]
-    expect run_command("film session", input: "help\n").stdout.contains("ripple")
+    expect run_session("help\n").stdout.contains("ripple")
   })
 }
 
 test "an open session keeps out other writers, but not readers, and survives a power cut"
     with scenarios {
   with_show(() => {
-    session = start_command("film session")
-    session.type_text("ripple a b --slope 0.1\n")
-    expect becomes_true(1s, () => session.stdout() == "ripple 1 touched 2 shots\n")
+    session = start_session("ripple a b --slope 0.1")
+    expect session.stdout() == "ripple 1 touched 2 shots\n"
     expect run_command("film add d")
       == CommandResult { exit_code: 3, stderr: "grades: the show is in use by another run\n" }
     expect output("show b").starts_with("b v2 slope 1.1,1.1,1.1 ")
@@ -329,9 +323,8 @@ test "an open session keeps out other writers, but not readers, and survives a p
 
 test "a session stops when the disk fails, and confirms nothing more" with scenarios {
   with_show(() => {
-    session = start_command("film session")
-    session.type_text("add d\n")
-    expect becomes_true(1s, () => session.stdout().lines().size == 1)
+    session = start_session("add d")
+    expect session.stdout().lines().size == 1
     set_disk_fault(:error)
     session.type_text("add e\nadd f\n")
     expect session.wait_for_exit(1m) == 3 and session.stdout().lines().size == 1
@@ -343,9 +336,8 @@ test "a session stops when the disk fails, and confirms nothing more" with scena
 test "a failure says that the change may have been saved only if that's in doubt" with scenarios {
   is_in_doubt = each(false, true)
   with_show(() => {
-    session = start_command("film session")
-    session.type_text("add d\n")
-    expect becomes_true(1s, () => session.stdout().lines().size == 1)
+    session = start_session("add d")
+    expect session.stdout().lines().size == 1
 
     // One failed sync can be undone, but not if the syncs that undo it fail too.
     main_host().edit_disk(disk => {
@@ -384,15 +376,14 @@ test "whatever fails, a session keeps each change that it confirmed, and at most
       digests.push(run_command("twin digest").stdout)
     }
 
-    confirmed =
-      simulate(() => run_command("film session", input: script_of(edits))).stdout.lines().size
+    confirmed = simulate(() => run_session(script_of(edits))).stdout.lines().size
     seen = output("digest")
     expect digests.find(seen) is some(kept) and confirmed <= kept <= confirmed + 1
 
     // What a reader has been told can't be taken back by a later power cut.
     power_loss()
     expect output("digest") == seen
-    expect run_command("film session", input: "digest\n").stdout == seen
+    expect run_session("digest\n").stdout == seen
   })
 }
 
@@ -408,7 +399,7 @@ test "a simulated crash replays to the same digest, and leaves the show alone" w
       ripple,
       "digest",
     ]
-    result = run_command("film session", input: script_of(lines))
+    result = run_session(script_of(lines))
     expect result.exit_code == 0 and result.stderr == ""
     printed = result.stdout.lines()
     (before, after) = (printed[1], printed[7])
@@ -420,7 +411,7 @@ test "a simulated crash replays to the same digest, and leaves the show alone" w
       before,
       "ripple 1 touched 3 shots",
     ]
-    expect run_command("film session", input: "crash list\n")
+    expect run_session("crash list\n")
       == CommandResult { exit_code: 1, stderr: "grades: line 1: only a change can follow crash\n" }
   })
 }
@@ -434,10 +425,9 @@ test "a simulated crash that gives other grades stops the session" with scenario
   )
 
   with_show(() => {
-    (older, digest) = (read_file_bytes("film/grades.0") else panic("no log"), output("digest"))
-    session = start_command("film session")
-    session.type_text("add d\n")
-    expect becomes_true(1s, () => session.stdout().lines().size == 1)
+    (older, digest) = (contents("grades.0"), output("digest"))
+    session = start_session("add d")
+    expect session.stdout().lines().size == 1
     main_host().edit_disk(disk => { disk.files["film/grades.0"] = older })
     session.type_text("{line}\nlist\n")
 
@@ -465,7 +455,7 @@ test "a damaged log is reported, and isn't taken for a shorter show or for none"
     if is_lost {
       remove_file("film/grades.0")
     } else {
-      var log = read_file_bytes("film/grades.0") else panic("the show has no log")
+      var log = contents("grades.0")
       log[40] ^= 1
       write_file("film/grades.0", log)
     }

@@ -1,16 +1,16 @@
 // Where a session stops: at the end of its input, wherever that comes, or at a refused line.
 import server/scenarios { CommandResult, run_command, start_command }
-import ./helpers { output, script_of, with_show, with_twins }
+import ./helpers { output, run_session, script_of, with_show, with_twins }
 
 test "half a line isn't saved as a grade" with scenarios {
   with_show(() => {
-    expect run_command("film session", input: "add d\nset d --slope 0.2") == CommandResult {
+    expect run_session("add d\nset d --slope 0.2") == CommandResult {
       exit_code: 1,
       stdout: "d v1 slope 1,1,1 offset 0,0,0 power 1,1,1 saturation 1\n",
       stderr: "grades: line 2: the line has no newline, so it may have been cut short\n",
     }
 
-    expect run_command("film session", input: "history d\n# done") == CommandResult {
+    expect run_session("history d\n# done") == CommandResult {
       exit_code: 0,
       stdout: "v1 slope 1,1,1 offset 0,0,0 power 1,1,1 saturation 1 (added)\n",
     }
@@ -56,7 +56,7 @@ test "input that's cut at any byte does just what its whole lines do" (
         )
       }
 
-      expect run_command("film session", input: concat([start, part])) == expected
+      expect run_session(concat([start, part])) == expected
     }
 
     expect output("digest") == run_command("twin digest").stdout
@@ -84,7 +84,7 @@ test "a line with a carriage return between its words is refused, even a comment
       == CommandResult { exit_code: 1, stderr: "grades: line 1: {problem}" }
 
     input = "show a\n# warmer\rset a --slope 3\nset a --slope 3\r--offset 1\nadjust a --slope 0.5\n"
-    expect run_command("film session", input) == CommandResult {
+    expect run_session(input) == CommandResult {
       exit_code: 1,
       stdout: "{second}a v3 slope 2.5,2.5,2.5 offset 0,0,0 power 1,1,1 saturation 1\n",
       stderr: "grades: line 2: {problem}grades: line 3: {problem}",
@@ -110,7 +110,7 @@ test "however its lines end, a strict session runs them all or says that it didn
 
 test "a byte-order mark is skipped only at the start of the input" with scenarios {
   with_show(() => {
-    result = run_command("film session", input: "\u{feff}add d\n\u{feff}add e\n")
+    result = run_session("\u{feff}add d\n\u{feff}add e\n")
     expect result.stdout.lines().size == 1 and result.stdout.starts_with("d v1 ")
     expect result.stderr.starts_with("grades: line 2: unknown command")
   })
@@ -127,7 +127,7 @@ test "a strict session stops at a refused line, and a plain one carries on" with
     expect malformed.exit_code == 1 and malformed.stdout == second
     expect malformed.stderr.starts_with("grades: line 4: --slope ")
 
-    expect run_command("film session", input: "set a --power 5\nadd d\n") == CommandResult {
+    expect run_session("set a --power 5\nadd d\n") == CommandResult {
       exit_code: 1,
       stdout: "d v1 slope 1,1,1 offset 0,0,0 power 1,1,1 saturation 1\n",
       stderr: "grades: line 1: {too_high}",

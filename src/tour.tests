@@ -1,6 +1,6 @@
 // Follows one show through several runs, each of which starts from what the log has kept.
-import server/scenarios { CommandResult, run_command }
-import ./helpers { expect_refusal, output }
+import server/scenarios { CommandResult }
+import ./helpers { expect_refusal, output, run_session }
 import ./main
 
 test "a show is graded, compared, extended and crashed over several runs" with scenarios {
@@ -16,7 +16,7 @@ test "a show is graded, compared, extended and crashed over several runs" with s
 }
 
 fn grade_a_shot() {
-  expect run_command("film session", input: """
+  expect run_session("""
     add sh010
     add sh020
     add sh030
@@ -71,7 +71,7 @@ fn compare_its_versions() {
 }
 
 fn meet_the_bounds() {
-  expect run_command("film session", input: """
+  expect run_session("""
     set sh030 --power 2 --saturation 0
     ripple sh010 sh030 --power 0,0.25,0
     adjust sh030 --saturation -0.01
@@ -100,7 +100,7 @@ fn meet_the_bounds() {
 }
 
 fn add_late_shots() {
-  expect run_command("film session", input: """
+  expect run_session("""
     add sh015 --after sh010
     add sh005 --before sh010
     touched 1
@@ -124,7 +124,7 @@ fn add_late_shots() {
 fn simulate_crashes() {
   before = "4b0466e3d702887044ebc2062da7771641c932105c816f858228a111aedd7bdc"
   after = "a4a8444ed15c3c1c6d2148053d238cfc51e1abf0bcfeafb78427ab242c802efd"
-  expect run_command("film session", input: """
+  expect run_session("""
     crash
     crash revert sh020 1
     crash list
