@@ -187,43 +187,66 @@ test "a log with little or nothing left is refused, and isn't started afresh" wi
   })
 }
 
-test "a refused change doesn't hide that the log is missing" with scenarios {
+test "a damaged log is reported, and isn't taken for a shorter show or for none" with scenarios {
   with_show(() => {
-    remove_file("film/grades.0")
-    for command in ["list", "add d", "list"] {
-      expect run_command("film {command}") == missing("grades.0")
+    var log = contents("grades.0")
+    log[40] ^= 1
+    write_file("film/grades.0", log)
+    for command in ["list", "add d", "init", "session"] {
+      result = run_command("film {command}")
+      expect result.exit_code == 3 and result.stdout == ""
     }
-
-    expect files_in("film").keys().sorted() == ["extent.grades", "grades.1"]
   })
 }
 
-test "without its log a show is left as it is, and without the other file it takes a change"
-    with scenarios {
-  (run, has_moved, has_extent) =
-    (each(Run.command, Run.killed), each(false, true), each(true, false))
-  (lost, is_other_empty) = each(("log", false), ("log", true), ("other", false))
+// Runs a test with the log in each of its files, after each kind of run or none. The test is given
+// the name of the file that holds the log, and then the other's.
+fn with_log_in_either_file(scene: fn(Str, Str)) {
+  has_moved = each(false, true)
+  last_run: Run? = each(none, Run.command, Run.killed)
   with_show(() => {
     if has_moved { tear_log() }
-    run.perform()
-    (log, other) = if has_moved { ("grades.1", "grades.0") } else { ("grades.0", "grades.1") }
+    if last_run is some(run) { run.perform() } else if has_moved { _ = output("session") }
+    if has_moved { scene("grades.1", "grades.0") } else { scene("grades.0", "grades.1") }
+  })
+}
+
+test "without the log's own file, every command names it, and leaves the folder alone"
+    with scenarios {
+  // An empty file by itself is no show.
+  (has_extent, is_other_empty) = each((true, false), (true, true), (false, false))
+  with_log_in_either_file((log, other) => {
     if not has_extent { remove_file("film/extent.grades") }
     if is_other_empty { write_file("film/{other}", "") }
-
-    shots = output("list")
-    if lost == "other" {
-      remove_file("film/{other}")
-      expect run_command("film list") == missing(other)
-      added = output("add d")
-      expect output("list") == shots + added
-    } else if has_extent or not is_other_empty {  // An empty file by itself is no show.
-      remove_file("film/{log}")
-      before = files_in("film")
-      for command in every_command {
-        expect run_command("film {command}", input: "list\nadd z\n") == missing(log)
-        expect files_in("film") == before
-      }
+    remove_file("film/{log}")
+    before = files_in("film")
+    for command in every_command {
+      expect run_command("film {command}", input: "list\nadd z\n") == missing(log)
+      expect files_in("film") == before
     }
+  })
+}
+
+test "a log is read even if its other file is empty" with scenarios {
+  has_extent = each(true, false)
+  with_log_in_either_file((_, other) => {
+    shots = output("list")
+    if not has_extent { remove_file("film/extent.grades") }
+    write_file("film/{other}", "")
+    expect output("list") == shots
+  })
+}
+
+test "without the log's other file, a question names it, and a change replaces it" with scenarios {
+  has_extent = each(true, false)
+  with_log_in_either_file((_, other) => {
+    if not has_extent { remove_file("film/extent.grades") }
+    shots = output("list")
+
+    remove_file("film/{other}")
+    for question in ["list", "show a"] { expect run_command("film {question}") == missing(other) }
+    added = output("add d")
+    expect output("list") == shots + added
   })
 }
 

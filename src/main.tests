@@ -1,7 +1,7 @@
 // These tests run the real main on a simulated machine.
 import server/scenarios {
   CommandResult, check_all_or_nothing, check_concurrent, main_host, power_loss, read_file_bytes,
-  remove_file, run_command, set_disk_fault, start_command, write_file,
+  run_command, set_disk_fault, start_command,
 }
 import ./helpers {
   contents, expect_refusal, output, recovered_files, run_session, script_of, start_session,
@@ -446,37 +446,5 @@ test "a session stops when its output is lost, and says that the change was made
     expect session.wait_for_exit(1m) == 3
     expect session.stderr().starts_with("grades: the command was done, but its output was lost")
     expect output("list").lines().size == 4
-  })
-}
-
-test "a damaged log is reported, and isn't taken for a shorter show or for none" with scenarios {
-  is_lost = each(false, true)
-  with_show(() => {
-    if is_lost {
-      remove_file("film/grades.0")
-    } else {
-      var log = contents("grades.0")
-      log[40] ^= 1
-      write_file("film/grades.0", log)
-    }
-
-    for command in ["list", "add d", "init", "session"] {
-      result = run_command("film {command}")
-      expect result.exit_code == 3 and result.stdout == ""
-    }
-  })
-}
-
-test "a question names the file that's missing, whichever one holds the log" with scenarios {
-  (name, has_moved) = (each("grades.0", "grades.1"), each(false, true))
-  with_show(() => {
-    if has_moved {
-      tear_log()
-      _ = output("session")
-    }
-
-    remove_file("film/{name}")
-    expect run_command("film show a")
-      == CommandResult { exit_code: 3, stderr: "grades: the show's file {name} is missing\n" }
   })
 }
