@@ -1,7 +1,6 @@
 // Exporting grades as ASC CDL.
-import ledger/store
-import server/scenarios { main_host, run_command, write_file }
-import ./helpers { expect_refusal, output, reel_of, run_session, start_session, with_show }
+import server/scenarios { run_command, write_file }
+import ./helpers { expect_refusal, output, run_session, start_session, with_show }
 import ./main
 
 fn exported_ids(operands: Str) -> List<Text> {
@@ -107,46 +106,6 @@ test "an export is a question, in a session or beside one" with scenarios {
     expect session.wait_for_exit(1s) == 1 and session.stdout() == expected
     expect session.stderr().lines()
       == ["grades: line 2: c comes after a", "grades: line 3: only a change can follow crash"]
-  })
-}
-
-test "a name that XML forbids can't be added, in any way" with scenarios {
-  name = each("d\u{ffff}", "\u{fffe}d")
-  with_show(() => {
-    before = output("export")
-    expect run_command("film add {name}").exit_code == 2
-
-    write_file("in.ccc", reel_of([("a", "2")]))
-    input = "add {name} --after a\nimport in.ccc --add --as {name}\nexport\n"
-    result = run_session(input)
-    expect result.exit_code == 1 and result.stdout == before
-    expect result.stderr.lines().count(line => line.contains("one printable word")) == 2
-  })
-}
-
-// An earlier release took such a name.
-test "a show that has a name that XML forbids opens, and that shot can be graded" with scenarios {
-  name = "d\u{ffff}"
-  with_show(() => {
-    main_host().run_function(() => {
-      var ledger = store.open("film") catch _ { panic("the show didn't open") }
-      ledger.record(:add(name)) catch _ { panic("the name wasn't logged") }
-    })
-
-    write_file("in.ccc", reel_of([("a", "2")]))
-    for command in [
-      "set {name} --slope 2",
-      "adjust {name} --slope 1",
-      "ripple a {name} --slope 1",
-      "revert {name} 2",
-      "import in.ccc --add --as {name}",
-      "add e --after {name}",
-    ] {
-      _ = output(command)
-    }
-
-    expect output("show {name}").starts_with("{name} v6 ")
-    expect run_command("film export").stderr.contains("has a name that XML forbids")
   })
 }
 

@@ -51,6 +51,17 @@ pub fn with_twins(scene: fn()) {
   })
 }
 
+// A command of each kind, for a show that has the shots a, b and c.
+pub table Sample | command: Str {
+  add            | "film add d"
+  insert         | "film add e --before b"
+  set            | "film set a --slope 2"
+  adjust         | "film adjust a --slope 0.1"
+  ripple         | "film ripple a c --slope 0.1"
+  revert         | "film revert a 1"
+  show           | "film show a"
+}
+
 // The questions whose answers cover all of a show.
 pub const whole_show: List<Text> = ["film list", "film digest"]
 

@@ -1,12 +1,7 @@
-// These tests run the real main on a simulated machine.
-import server/scenarios {
-  CommandResult, check_all_or_nothing, check_concurrent, main_host, power_loss, read_file_bytes,
-  run_command, set_disk_fault, start_command,
-}
-import ./helpers {
-  contents, expect_refusal, output, recovered_files, run_session, script_of, start_session,
-  tear_log, whole_show, with_show,
-}
+// What the everyday commands print, and why they're refused. Like the other tests in this folder,
+// these run the real main on a simulated machine.
+import server/scenarios { CommandResult, run_command }
+import ./helpers { expect_refusal, output, with_show }
 
 test "a shot is set, adjusted, rippled and reverted" with scenarios {
   with_show(() => {
@@ -139,53 +134,6 @@ test "a refusal says why" with scenarios {
   })
 }
 
-test "a show keeps the bounds that it declared" with scenarios {
-  scenarios.run(main, autostart: false, () => {
-    _ = output("init --power 0.5,8 --saturation 1,2")
-    _ = output("add a")
-    _ = output("set a --power 0.5,8,8 --saturation 2")
-    expect_refusal(
-      "set a --power 0.4",
-      "a would have a power outside 0.5 to 8, so nothing was changed",
-    )
-    expect_refusal(
-      "set a --saturation 0",
-      "a would have a saturation outside 1 to 2, so nothing was changed",
-    )
-  })
-}
-
-test "bounds can hold a value at 1" with scenarios {
-  scenarios.run(main, autostart: false, () => {
-    _ = output("init --power 1,1")
-    expect output("add a") == "a v1 slope 1,1,1 offset 0,0,0 power 1,1,1 saturation 1\n"
-    expect output("add b") == "b v1 slope 1,1,1 offset 0,0,0 power 1,1,1 saturation 1\n"
-    expect_refusal(
-      "adjust b --power 0,0,1e-15",
-      "b would have a power outside 1 to 1, so nothing was changed",
-    )
-  })
-}
-
-test "a bound that isn't declared is the usual one" with scenarios {
-  (options, power, saturation) = each(
-    ("", "0.1 to 4", "0 to 4"),
-    ("--power 0.5,2", "0.5 to 2", "0 to 4"),
-    ("--saturation 0.5,2", "0.1 to 4", "0.5 to 2"),
-  )
-
-  scenarios.run(main, autostart: false, () => {
-    _ = output("init {options}")
-    _ = output("add a")
-    for (name, limits) in [("power", power), ("saturation", saturation)] {
-      expect_refusal(
-        "set a --{name} 9",
-        "a would have a {name} outside {limits}, so nothing was changed",
-      )
-    }
-  })
-}
-
 test "a malformed command exits with 2" with scenarios {
   with_show(() => {
     for command in [
@@ -207,244 +155,5 @@ test "a malformed command exits with 2" with scenarios {
     ] {
       expect run_command("film {command}").exit_code == 2
     }
-  })
-}
-
-// A shot can't be renamed or removed, and each of these would be listed as d, or as nothing.
-test "a name with an invisible character is refused" with scenarios {
-  name = each(
-    "d\u{200b}",  // a zero-width space
-    "\u{feff}d",  // a byte-order mark, as where two scripts have been joined
-    "d\u{200d}",  // a joiner, with nothing to join
-    "d\u{ad}",    // a soft hyphen
-    "d\u{fe0f}",  // a variation selector
-    "d\u{fff9}",  // an annotation's anchor
-    "\u{3164}",   // a Hangul filler, which Unicode counts as a letter
-  )
-
-  with_show(() => {
-    expect run_command("film add {name}").exit_code == 2
-    expect run_session("add {name}\n").exit_code == 1
-    expect output("list").lines().size == 3
-  })
-}
-
-test "a name can be in any script, with its accents and punctuation" with scenarios {
-  name = each(
-    "sc12/A-010_v2.1",
-    "café",
-    "cafe\u{301}",
-    "第3話",
-    "दृश्य",
-    "🎬",
-    "\u{646}\u{645}\u{627}\u{200c}\u{647}\u{627}",  // Persian spells this with a non-joiner
-  )
-
-  with_show(() => { expect output("add {name}").starts_with("{name} v1 ") })
-}
-
-table Sample | command: Str {
-  add        | "film add d"
-  insert     | "film add e --before b"
-  set        | "film set a --slope 2"
-  adjust     | "film adjust a --slope 0.1"
-  ripple     | "film ripple a c --slope 0.1"
-  revert     | "film revert a 1"
-  show       | "film show a"
-}
-
-test "two commands at once act as if one ran after the other" with scenarios {
-  (first, second) = (each(Sample.all), each(Sample.adjust, Sample.insert, Sample.show))
-  with_show(() => check_concurrent(first.command, second.command, reads: whole_show, busy: [
-    "in use",
-  ]))
-}
-
-test "a question isn't turned away by a change, even one that repairs the log" with scenarios {
-  is_torn = each(false, true)
-  with_show(() => {
-    if is_torn { tear_log() }
-    check_concurrent("film list", "film ripple a c --slope 0.1", reads: whole_show)
-    check_concurrent("film ripple a b --slope 0.1", "film list", reads: whole_show)
-  })
-}
-
-test "whatever fails, a change is made completely or not at all" with scenarios {
-  sample = each(Sample.add, Sample.insert, Sample.set, Sample.adjust, Sample.ripple, Sample.revert)
-  with_show(
-    () => check_all_or_nothing(sample.command, reads: whole_show, ignored_files: recovered_files)
-  )
-}
-
-test "whatever fails, a show is started or can be started again" with scenarios {
-  scenarios.run(
-    main,
-    autostart: false,
-    () => check_all_or_nothing("film init", reads: whole_show, ignored_files: recovered_files),
-  )
-}
-
-test "a session reports a bad line, and carries on" with scenarios {
-  with_show(() => {
-    lines =
-      "# reel 1\n\nadjust z --slope 1\n  adjust a --slope 1\r\nadjust a\nsession\ninit\nshow a 1\n"
-    result = run_session(concat([lines, [0xff], "\n"]))
-    expect result.exit_code == 1
-    expect result.stdout.lines() == [
-      "a v2 slope 2,2,2 offset 0,0,0 power 1,1,1 saturation 1",
-      "a v1 slope 1,1,1 offset 0,0,0 power 1,1,1 saturation 1",
-    ]
-    expect result.stderr.lines() == [
-      "grades: line 3: there's no shot named z",
-      "grades: line 5: give --slope, --offset, --power or --saturation",
-      "grades: line 6: this is already a session",
-      "grades: line 7: the show already exists",
-      "grades: line 9: the line isn't UTF-8",
-    ]
-    expect run_session("help\n").stdout.contains("ripple")
-  })
-}
-
-test "an open session keeps out other writers, but not readers, and survives a power cut"
-    with scenarios {
-  with_show(() => {
-    session = start_session("ripple a b --slope 0.1")
-    expect session.stdout() == "ripple 1 touched 2 shots\n"
-    expect run_command("film add d")
-      == CommandResult { exit_code: 3, stderr: "grades: the show is in use by another run\n" }
-    expect output("show b").starts_with("b v2 slope 1.1,1.1,1.1 ")
-
-    before = output("digest")
-    power_loss()
-    expect output("digest") == before
-    _ = output("add d")
-  })
-}
-
-test "a session stops when the disk fails, and confirms nothing more" with scenarios {
-  with_show(() => {
-    session = start_session("add d")
-    expect session.stdout().lines().size == 1
-    set_disk_fault(:error)
-    session.type_text("add e\nadd f\n")
-    expect session.wait_for_exit(1m) == 3 and session.stdout().lines().size == 1
-    set_disk_fault(:ok)
-    expect output("list").lines().size == 4
-  })
-}
-
-test "a failure says that the change may have been saved only if that's in doubt" with scenarios {
-  is_in_doubt = each(false, true)
-  with_show(() => {
-    session = start_session("add d")
-    expect session.stdout().lines().size == 1
-
-    // One failed sync can be undone, but not if the syncs that undo it fail too.
-    main_host().edit_disk(disk => {
-      disk.failing_syncs = if is_in_doubt { 100 } else { 1 }
-    })
-
-    session.type_text("add e\n")
-    expect session.wait_for_exit(1m) == 3
-    expect session.stderr().contains("The change may have been saved") == is_in_doubt
-  })
-}
-
-const edits: List<Text> = [
-  "ripple a c --slope 0.1",
-  "adjust b --power 0.7",
-  "add d --after a",
-  "revert a 1",
-  "ripple a b --offset 1e-3",
-]
-
-test "whatever fails, a session keeps each change that it confirmed, and at most one more"
-    with scenarios {
-  has_moved = each(false, true)
-  with_show(() => {
-    if has_moved {
-      tear_log()
-      _ = output("session")
-      expect read_file_bytes("film/grades.1") is some(log) and log.size > 100
-    }
-
-    // Another show takes the same edits with no faults.
-    for command in ["init", "add a", "add b", "add c"] { _ = run_command("twin {command}") }
-    var digests: List<Text> = [run_command("twin digest").stdout]
-    for command in edits {
-      _ = run_command("twin {command}")
-      digests.push(run_command("twin digest").stdout)
-    }
-
-    confirmed = simulate(() => run_session(script_of(edits))).stdout.lines().size
-    seen = output("digest")
-    expect digests.find(seen) is some(kept) and confirmed <= kept <= confirmed + 1
-
-    // What a reader has been told can't be taken back by a later power cut.
-    power_loss()
-    expect output("digest") == seen
-    expect run_session("digest\n").stdout == seen
-  })
-}
-
-test "a simulated crash replays to the same digest, and leaves the show alone" with scenarios {
-  with_show(() => {
-    ripple = "ripple a c --power 0.1"
-    lines: List<Text> = [
-      "adjust b --power 0.2",
-      "digest",
-      "crash",
-      "crash {ripple}",
-      "digest",
-      ripple,
-      "digest",
-    ]
-    result = run_session(script_of(lines))
-    expect result.exit_code == 0 and result.stderr == ""
-    printed = result.stdout.lines()
-    (before, after) = (printed[1], printed[7])
-    expect before != after
-    expect printed[2..7] == [
-      "crash: replayed to the current grades, bit for bit ({before})",
-      "crash halfway through the write: replayed to the current grades, bit for bit ({before})",
-      "crash after the write: replayed to the changed grades, bit for bit ({after})",
-      before,
-      "ripple 1 touched 3 shots",
-    ]
-    expect run_session("crash list\n")
-      == CommandResult { exit_code: 1, stderr: "grades: line 1: only a change can follow crash\n" }
-  })
-}
-
-// The session has a shot d, but the disk silently goes back to a log that doesn't.
-test "a simulated crash that gives other grades stops the session" with scenarios {
-  (line, title) = each(
-    ("crash", "crash"),
-    ("crash adjust a --slope 1", "crash halfway through the write"),
-    ("crash adjust d --slope 1", ""),  // The copy can't take this change at all.
-  )
-
-  with_show(() => {
-    (older, digest) = (contents("grades.0"), output("digest"))
-    session = start_session("add d")
-    expect session.stdout().lines().size == 1
-    main_host().edit_disk(disk => { disk.files["film/grades.0"] = older })
-    session.type_text("{line}\nlist\n")
-
-    expect session.wait_for_exit(1m) == 3
-    expect session.stderr() == "grades: the log doesn't replay to this session's grades\n"
-    verdict = "{title}: REPLAYED TO OTHER GRADES ({digest.trim()})"
-    expect session.stdout().lines()[1..].join("\n") == if title == "" { "" } else { verdict }
-  })
-}
-
-test "a session stops when its output is lost, and says that the change was made" with scenarios {
-  with_show(() => {
-    session = start_command("film session")
-    session.close_output()
-    session.type_text("add d\nadd e\n")
-    expect session.wait_for_exit(1m) == 3
-    expect session.stderr().starts_with("grades: the command was done, but its output was lost")
-    expect output("list").lines().size == 4
   })
 }

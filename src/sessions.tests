@@ -1,4 +1,5 @@
-// Where a session stops: at the end of its input, wherever that comes, or at a refused line.
+// Where a session stops: at the end of its input, wherever that comes, at a refused line, or when
+// its output is lost.
 import server/scenarios { CommandResult, run_command, start_command }
 import ./helpers { output, run_session, script_of, with_show, with_twins }
 
@@ -180,5 +181,37 @@ test "a strict session does just what its lines do, up to the first that's refus
 
     expect run_strict(script_of(lines.map(line => "{line.text}"))) == expected
     expect output("digest") == run_command("twin digest").stdout
+  })
+}
+
+test "a session reports a bad line, and carries on" with scenarios {
+  with_show(() => {
+    lines =
+      "# reel 1\n\nadjust z --slope 1\n  adjust a --slope 1\r\nadjust a\nsession\ninit\nshow a 1\n"
+    result = run_session(concat([lines, [0xff], "\n"]))
+    expect result.exit_code == 1
+    expect result.stdout.lines() == [
+      "a v2 slope 2,2,2 offset 0,0,0 power 1,1,1 saturation 1",
+      "a v1 slope 1,1,1 offset 0,0,0 power 1,1,1 saturation 1",
+    ]
+    expect result.stderr.lines() == [
+      "grades: line 3: there's no shot named z",
+      "grades: line 5: give --slope, --offset, --power or --saturation",
+      "grades: line 6: this is already a session",
+      "grades: line 7: the show already exists",
+      "grades: line 9: the line isn't UTF-8",
+    ]
+    expect run_session("help\n").stdout.contains("ripple")
+  })
+}
+
+test "a session stops when its output is lost, and says that the change was made" with scenarios {
+  with_show(() => {
+    session = start_command("film session")
+    session.close_output()
+    session.type_text("add d\nadd e\n")
+    expect session.wait_for_exit(1m) == 3
+    expect session.stderr().starts_with("grades: the command was done, but its output was lost")
+    expect output("list").lines().size == 4
   })
 }
