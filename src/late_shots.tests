@@ -9,28 +9,48 @@ fn neutral_lines(names: Str) -> Text {
     .join("")
 }
 
-test "late shots are listed, rehearsed, rippled and exported at their places" with scenarios {
+const reel = """
+  add sh010
+  add sh020
+  add sh030
+  set sh020 --slope 2
+  add sh015 --after sh010
+  add sh012 --after sh010
+  add sh040 --after sh030
+  add sh050
+
+  """
+
+const graded = "sh020 v2 slope 2,2,2 offset 0,0,0 power 1,1,1 saturation 1\n"
+
+fn reel_listing() -> Text {
+  neutral_lines("sh010 sh012 sh015") + graded + neutral_lines("sh030 sh040 sh050")
+}
+
+test "late shots are confirmed as they come, and listed at their places" with scenarios {
   scenarios.run(main.main, autostart: false, () => {
     _ = output("init")
-    graded = "sh020 v2 slope 2,2,2 offset 0,0,0 power 1,1,1 saturation 1\n"
     receipts =
       neutral_lines("sh010 sh020 sh030") + graded + neutral_lines("sh015 sh012 sh040 sh050")
-    listing = neutral_lines("sh010 sh012 sh015") + graded + neutral_lines("sh030 sh040 sh050")
-    expect run_session("""
-      add sh010
-      add sh020
-      add sh030
-      set sh020 --slope 2
-      add sh015 --after sh010
-      add sh012 --after sh010
-      add sh040 --after sh030
-      add sh050
-      list
-
-      """)
-      == CommandResult { exit_code: 0, stdout: receipts + listing }
+    expect run_session("{reel}list\n")
+      == CommandResult { exit_code: 0, stdout: receipts + reel_listing() }
 
     expect output("add sh005 --before sh010") == neutral_lines("sh005")
+    expect output("list") == neutral_lines("sh005") + reel_listing()
+  })
+}
+
+// Runs a test on the show that the test above ends with.
+fn with_reel(scene: fn()) {
+  scenarios.run(main.main, autostart: false, () => {
+    _ = output("init")
+    expect run_session("{reel}add sh005 --before sh010\n").exit_code == 0
+    scene()
+  })
+}
+
+test "a late shot that can't be placed says why, and isn't listed" with scenarios {
+  with_reel(() => {
     expect run_command("film add sh025 --after sh020 --before sh030") == CommandResult {
       exit_code: 2,
       stderr: "grades: give --after or --before, but not both (see --help)\n",
@@ -46,7 +66,7 @@ test "late shots are listed, rehearsed, rippled and exported at their places" wi
       """)
       == CommandResult {
         exit_code: 1,
-        stdout: neutral_lines("sh005") + listing,
+        stdout: neutral_lines("sh005") + reel_listing(),
         stderr: """
           grades: line 1: there's no shot named sh999
           grades: line 2: there's no shot named sh025
@@ -55,31 +75,51 @@ test "late shots are listed, rehearsed, rippled and exported at their places" wi
 
           """,
       }
+  })
+}
 
-    write_file("late.ccc", reel_of([("sh001", "1"), ("sh015", "0.5")]))
+test "a crash during a late shot can be simulated" with scenarios {
+  with_reel(() => {
     before = "9fe31bd4dc9f01516c04051ba2cee40f7c830973ef9616213977814f5d94c7ee"
     after = "107e2ba2ceb2f1a7ca30e1daf223a6a0db4ed9c98a45683184a08182a1d033b2"
-    expect run_session("""
-      crash add sh025 --before sh030
-      import late.ccc --add
-      add sh060 --before sh001
-      digest
+    expect run_session("crash add sh025 --before sh030\ndigest\n") == CommandResult {
+      exit_code: 0,
+      stdout: """
+        crash halfway through the write: replayed to the current grades, bit for bit ({before})
+        crash after the write: replayed to the changed grades, bit for bit ({after})
+        {before}
 
-      """)
-      == CommandResult {
-        exit_code: 0,
-        stdout: """
-          crash halfway through the write: replayed to the current grades, bit for bit ({before})
-          crash after the write: replayed to the changed grades, bit for bit ({after})
-          sh001 v1 slope 1,1,1 offset 0,0,0 power 1,1,1 saturation 1
-          sh015 v2 slope 1,1,1 offset 0,0,0 power 1,1,1 saturation 0.5
-          import changed 2 of 2
-          sh060 v1 slope 1,1,1 offset 0,0,0 power 1,1,1 saturation 1
-          a3636ac319d61293774e4c9543d1809dfe4ba4667a723d310e2ae3514b363c14
+        """,
+    }
+  })
+}
 
-          """,
-      }
+// Imports sh001, which is new, and a grade for sh015. Then it adds sh060 before sh001.
+fn import_and_add() -> CommandResult {
+  write_file("late.ccc", reel_of([("sh001", "1"), ("sh015", "0.5")]))
+  run_session("import late.ccc --add\nadd sh060 --before sh001\ndigest\n")
+}
 
+test "an import can grade a late shot, and a late shot can go beside an imported one"
+    with scenarios {
+  with_reel(() => {
+    expect import_and_add() == CommandResult {
+      exit_code: 0,
+      stdout: """
+        sh001 v1 slope 1,1,1 offset 0,0,0 power 1,1,1 saturation 1
+        sh015 v2 slope 1,1,1 offset 0,0,0 power 1,1,1 saturation 0.5
+        import changed 2 of 2
+        sh060 v1 slope 1,1,1 offset 0,0,0 power 1,1,1 saturation 1
+        a3636ac319d61293774e4c9543d1809dfe4ba4667a723d310e2ae3514b363c14
+
+        """,
+    }
+  })
+}
+
+test "a ripple's run of shots goes by the order of the cut" with scenarios {
+  with_reel(() => {
+    expect import_and_add().exit_code == 0
     expect run_session("""
       ripple sh010 sh020 --slope 0.25
       ripple sh015 sh012 --slope 0.25
@@ -105,7 +145,13 @@ test "late shots are listed, rehearsed, rippled and exported at their places" wi
           """,
         stderr: "grades: line 2: sh015 comes after sh012\n",
       }
+  })
+}
 
+test "an export's run of shots goes by the order of the cut" with scenarios {
+  with_reel(() => {
+    expect import_and_add().exit_code == 0
+    _ = output("ripple sh010 sh020 --slope 0.25")
     expect output("export sh015 sh020") == """
       <?xml version="1.0" encoding="UTF-8"?>
       <ColorCorrectionCollection xmlns="urn:ASC:CDL:v1.01">
