@@ -171,12 +171,22 @@ test "questions, reading, chmod and a writer that's turned away don't stop a ses
   })
 }
 
-test "nor does a chmod that keeps the session's own user out" with scenarios {
+test "a chmod that shuts a session's own user out of the files doesn't stop it" with scenarios {
   with_show(() => {
     session = start_session("add d")
     meanwhile(() => for name in io.list_names("film") { file_details.chmod("film/{name}", 0) })
     for line in ["list", "add e", "list"] { send(session, line) }
     session.close_input()
     expect session.wait_for_exit(1m) == 0
+  })
+}
+
+test "a chmod that shuts a session's own user out of the folder stops it" with scenarios {
+  with_show(() => {
+    session = start_session("add d")
+    printed = session.stdout()
+    meanwhile(() => file_details.chmod("film", 0))
+    session.type_text("list\n")
+    expect session.wait_for_exit(1m) == 3 and session.stdout() == printed
   })
 }

@@ -124,7 +124,8 @@ test "every short line does in a session what it does on the command line" with 
 
 type Pieces = List<Piece> where it.size <= 6
 
-test "so does a longer line" (start: Start, pieces: Pieces) with scenarios {
+test "a long line does in a session what it does on the command line" (start: Start, pieces: Pieces)
+    with scenarios {
   words = "{start.words} {pieces.map(piece => piece.words).join(" ")}"
   with_twins(() => { _ = expect_alike(words) })
 }

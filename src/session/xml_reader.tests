@@ -26,7 +26,7 @@ test "a well-formed document gives its elements and text" {
   expect events_of(source) == events
 }
 
-test "any other is refused" {
+test "a document that isn't well-formed, or has a DOCTYPE, is refused" {
   source = each(
     "",
     " ",
