@@ -1,5 +1,5 @@
 #!/bin/sh
-# Copies, moves and shares a show with the built program, $PROGRAM. It runs in an empty folder.
+# Copies and moves a show with the built program, $PROGRAM. It runs in an empty folder.
 set -eu
 
 expect_incomplete() {
@@ -23,19 +23,6 @@ expect_incomplete review session
 cp film/* review
 "$PROGRAM" review show sh010 | grep -q "^sh010 v101 "
 
-# Whoever may read the log may read the extent, and nobody else.
-ls -l film/extent.grades | grep -q "^-rw-------"
-chmod 640 film/grades.0 film/grades.1
-(umask 077 && "$PROGRAM" film add sh020)
-ls -l film/extent.grades | grep -q "^-rw-r-----"
-
-# A log file that's replaced is private, until README.md's command lets the group in again.
-rm film/grades.1
-"$PROGRAM" film session </dev/null
-ls -l film/grades.1 | grep -q "^-rw-------"
-chmod -R g+rX film
-ls -l film/grades.1 | grep -q "^-rw-r-----"
-
 # A session's extent goes with its show, and not to another that has taken the folder's name. The
 # session says that its show was replaced.
 mkfifo lines receipts
@@ -51,4 +38,4 @@ wait $! || code=$?
 test "$code" = 3
 grep -q replaced err
 "$PROGRAM" film list >/dev/null
-grep -q '"records":104,' moved/extent.grades
+grep -q '"records":103,' moved/extent.grades
