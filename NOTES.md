@@ -38,6 +38,8 @@ There are none.
   import adds a version, even if no value moves.
 - A run of shots, in a ripple or an export, includes both ends, and goes by the order that `list`
   gives at the time. Shots can't be moved, renamed or removed.
+- A plain `add` adds at the end. A shot that's added inside an earlier ripple's range doesn't get
+  that ripple, and `touched` doesn't list it.
 - A new shot's name is one printable word that doesn't start with a dash. It has no invisible
   characters, apart from the joiners inside Persian and Indic words, and none that XML forbids. A
   shot that got another name from an earlier release can still be graded, even by an import.
@@ -50,8 +52,8 @@ There are none.
   if writers spoil ten reads in a row.
 - A session reads a line as the command line reads the same words, with no quoting. In both, giving
   an option two values is malformed.
-- A session skips blank lines and those that start with `#`. It stops at once for anything that
-  exits with 3. A carriage return before a line's first word, or after its last, counts as a space.
+- A session skips blank lines and those that start with `#`, even with no newline. It stops at once
+  for anything that exits with 3. A carriage return at either end of a line counts as a space.
 - A copy's first file is enough to stop a session, and so is removing one of the show's files. It
   stops at its next line that isn't skipped, even one that would be refused. If it has made no
   change and its input ends first, it ends as usual.
@@ -76,11 +78,13 @@ There are none.
 ### ASC CDL files
 - Giving an export only one end of a run is malformed. A show with no shots exports an empty
   collection. A slope or saturation of -0 isn't below 0, so it's exported.
-- An import finds FILE from the working folder, and reads it as UTF-8, whatever encoding it
-  declares. In a session its name can't have a space.
+- FILE can be anywhere that the user can read, and is found from the working folder. In a session
+  its name can't have a space. It's read as UTF-8, whatever encoding it declares.
 - Description, InputDescription, ViewingDescription and MediaRef are ignored anywhere inside the
   root, and so is an element's prefix, even if it isn't declared. Any other text that isn't in a
   value is refused.
+- A grade's elements, which are refused at any depth in an ignored one, are ColorCorrection,
+  ColorCorrectionRef, SOPNode, SatNode, SATNode, Slope, Offset, Power and Saturation.
 - A correction's nodes, and a node's values, can come in any order. A ColorDecision can hold any
   number of corrections. An empty id counts as missing.
 - An import compares bits, so a shot with an offset of 0 gains a version from one of -0.
